@@ -1,0 +1,10 @@
+// Values that the tests of several modules share.
+import ./braking { Row, Table }
+
+pub fn sample_table() -> Table {
+  var braking = Table.new([-20, -10, 0, 10])
+  braking.add(Row { speed: 36, distances: [200, 150, 120, 100] })
+  braking.add(Row { speed: 72, distances: [800, 600, 500, 400] })
+  braking.add(Row { speed: 144, distances: [3000, 2400, 2000, 1700] })
+  braking
+}

@@ -1,0 +1,14 @@
+// The quantities in the input. Each is an exact decimal, so nothing is rounded as it's read.
+
+pub type Metres = Decimal(3)
+pub type Kmh = Decimal(3)
+pub type Permille = Decimal(3)
+pub type Seconds = Decimal(3)
+
+// The spec sets no limits. A billion is beyond any railway, and keeps the arithmetic in 64 bits.
+pub type Length = Metres where 0 < it <= 1_000_000_000
+pub type Distance = Metres where 0 <= it <= 1_000_000_000
+pub type Speed = Kmh where 0 < it <= 1_000_000_000
+
+// Metres of rise in each kilometre, in the direction of travel, so downhill is negative.
+pub type Gradient = Permille
