@@ -1,5 +1,7 @@
 // Values that the tests of several modules share.
 import ./braking { Row, Table }
+import ./line { Line }
+import ./units { Gradient, Length, Speed }
 
 pub fn sample_table() -> Table {
   var braking = Table.new([-20, -10, 0, 10])
@@ -7,4 +9,14 @@ pub fn sample_table() -> Table {
   braking.add(Row { speed: 72, distances: [800, 600, 500, 400] })
   braking.add(Row { speed: 144, distances: [3000, 2400, 2000, 1700] })
   braking
+}
+
+// Makes a line from each block's length, gradient and speed. Its signals are S1, S2 and so on.
+pub fn line_of(blocks: [(Length, Gradient, Speed)]) -> Line {
+  var line = Line.new()
+  for index, (length, gradient, speed) in blocks {
+    line.add("S{index + 1}", length, gradient, speed)
+  }
+
+  line
 }
