@@ -1,6 +1,7 @@
 // Values that the tests of several modules share.
 import ./braking { Row, Table }
 import ./line { Line }
+import ./train { Train }
 import ./units { Gradient, Length, Speed }
 
 pub fn sample_table() -> Table {
@@ -20,3 +21,5 @@ pub fn line_of(blocks: [(Length, Gradient, Speed)]) -> Line {
 
   line
 }
+
+pub fn sample_train() -> Train { Train { length: 200, braking: sample_table() } }

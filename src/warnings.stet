@@ -1,0 +1,88 @@
+// Finds where the warning has to start for each signal at danger.
+import ./braking { Entry }
+import ./line { Block, Line }
+import ./train { Train }
+
+// A train that starts to brake at the signal `from` stands by the signal `to`, going by `entry`.
+// Signals are given by the index of their block.
+pub data Stop { from: Size, to: Size, entry: Entry }
+
+pub type OutsideTable = speed(Block) | gradient(Block)
+
+// The table's entry fits between the two signals, and it's for conditions at least as bad as in
+// every block that the train touches, from where its tail is as it starts to brake.
+pub spec fn Stop.is_safe(self, line: Line, train: Train) -> Bool {
+  @from < @to < line.blocks.size
+    and train.braking.lists(@entry)
+    and line.blocks[@from].start + @entry.distance <= line.blocks[@to].start
+    and every block in line.blocks {
+      if block.end + train.length > line.blocks[@from].start
+          and block.start < line.blocks[@to].start {
+        block.speed <= @entry.speed and block.gradient >= @entry.gradient
+      }
+    }
+}
+
+pub spec fn is_within_table(line: Line, train: Train) -> Bool {
+  every block in line.blocks {
+    train.braking.covers_speed(block.speed) and train.braking.covers_gradient(block.gradient)
+  }
+}
+
+// Returns none if the train is still moving at the line's last signal.
+fn stop_from(line: Line, train: Train, from: Size) -> Stop? {
+  proved require from < line.blocks.size, is_within_table(line, train)
+
+  claim if result is some(stop) { stop.from == from and stop.is_safe(line, train) }
+
+  start = line.blocks[from].start
+  tail_block = line.block_at(start - train.length)
+  var speed = line.blocks[tail_block].speed, gradient = line.blocks[tail_block].gradient
+  for index in tail_block..line.blocks.size - 1 {
+    invariant train.braking.covers_speed(speed) and train.braking.covers_gradient(gradient)
+    invariant every block in line.blocks[tail_block..index] {
+      block.speed <= speed and block.gradient >= gradient
+    }
+
+    block = line.blocks[index]
+    speed = max(speed, block.speed)
+    gradient = min(gradient, block.gradient)
+    if index < from { continue }
+
+    entry = train.braking.look_up(speed, gradient) else panic("every block is within the table")
+    if start + entry.distance <= block.end { return Stop { from, to: index + 1, entry } }
+  }
+
+  none
+}
+
+// Returns, for each signal, the stop from the nearest signal that gives enough warning of it.
+// That's none if no signal of the line is far enough back.
+pub fn find(line: Line, train: Train) -> List<Stop?> {
+  claim succeeds == is_within_table(line, train)
+  claim if succeeds {
+    result.size == line.blocks.size and every signal, warning in result {
+      if warning is some(stop) { stop.to <= signal and stop.is_safe(line, train) }
+    }
+  }
+
+  for block in line.blocks {
+    if not train.braking.covers_speed(block.speed) { fail OutsideTable.speed(block) }
+    if not train.braking.covers_gradient(block.gradient) { fail OutsideTable.gradient(block) }
+  }
+
+  // Of the stops that end at the same signal, the one that starts nearest to it is written last.
+  var warnings: List<Stop?> = List.filled(line.blocks.size, none)
+  for from in 0..line.blocks.size {
+    if stop_from(line, train, from) is some(stop) { warnings[stop.to] = stop }
+  }
+
+  // A train that stands by one signal also stands by the next, so that can use the same warning.
+  for signal in 1..warnings.size {
+    earlier = warnings[signal - 1] else continue
+    if warnings[signal] is some(own) and own.from > earlier.from { continue }
+    warnings[signal] = earlier
+  }
+
+  warnings
+}
