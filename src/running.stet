@@ -1,0 +1,80 @@
+// Times a train along the line. It keeps to the lowest speed of the blocks that it's in, so it
+// slows as its head enters a slower block, and speeds up only when its tail has left.
+import ./line { Line }
+import ./units { Distance, Length, Metres, Seconds, Speed }
+
+// A part of a run at one speed. The positions are those of the train's head.
+pub data Leg { from: Metres, to: Metres, speed: Speed } where from < to
+
+// At 1 km/h, a metre takes 3,600 milliseconds.
+const milliseconds_per_metre = 3600
+
+pub fn Leg.time(self) -> Seconds {
+  // Metres a second are km/h divided by 3.6, and the time is rounded up to a millisecond.
+  claim result.units * @speed.units * 10 >= (@to - @from).units * 36_000
+  claim (result.units - 1) * @speed.units * 10 < (@to - @from).units * 36_000
+
+  Seconds.units(((@to - @from).units * milliseconds_per_metre).ceil_div(@speed.units))
+}
+
+// The leg is no faster than any block that a part of the train touches during it, nor than the last
+// block if the train runs past the line's end.
+pub spec fn Leg.keeps_to_speeds(self, line: Line, train_length: Length) -> Bool {
+  every index, block in line.blocks {
+    if block.start < @to and (block.end + train_length > @from or index == line.blocks.size - 1) {
+      @speed <= block.speed
+    }
+  }
+}
+
+// Returns the leg that starts at `head`, and ends at `limit` or when the train next enters or
+// leaves a block.
+fn next_leg(line: Line, train_length: Length, head: Metres, limit: Metres) -> Leg {
+  require not line.blocks.is_empty(), 0 <= head < limit
+
+  claim result.from == head and result.to <= limit and result.keeps_to_speeds(line, train_length)
+
+  tail_block = line.block_at(head - train_length)
+  head_block = line.block_at(head)
+  last_block = line.blocks.size - 1
+
+  var to = limit
+  if head_block < last_block { to = min(to, line.blocks[head_block].end) }
+  if tail_block < last_block { to = min(to, line.blocks[tail_block].end + train_length) }
+
+  var speed = line.blocks[head_block].speed
+  for index in tail_block..head_block { speed = min(speed, line.blocks[index].speed) }
+
+  Leg { from: head, to, speed }
+}
+
+// Divides a run into legs. Neighbours at the same speed are joined, so that the time is rounded
+// only where the speed changes.
+pub fn legs(line: Line, train_length: Length, from: Distance, to: Metres) -> List<Leg> {
+  require not line.blocks.is_empty(), from < to
+
+  claim result.size > 0 and result[0].from == from and result[result.size - 1].to == to
+  claim every i in 1..result.size { result[i].from == result[i - 1].to }
+  claim every leg in result { leg.keeps_to_speeds(line, train_length) }
+
+  var finished = List<Leg>(), current = next_leg(line, train_length, from, to)
+  while current.to < to {
+    next = next_leg(line, train_length, current.to, to)
+    if next.speed == current.speed {
+      current.to = next.to
+    } else {
+      finished.push(current)
+      current = next
+    }
+  }
+
+  finished.push(current)
+  finished
+}
+
+// Returns how long the train's head takes to run from one position to another.
+pub fn time(line: Line, train_length: Length, from: Distance, to: Metres) -> Seconds {
+  require not line.blocks.is_empty(), from < to
+
+  legs(line, train_length, from, to).sum(leg => leg.time())
+}
