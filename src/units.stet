@@ -9,6 +9,7 @@ pub type Seconds = Decimal(3)
 pub type Length = Metres where 0 < it <= 1_000_000_000
 pub type Distance = Metres where 0 <= it <= 1_000_000_000
 pub type Speed = Kmh where 0 < it <= 1_000_000_000
+pub type Time = Seconds where 0 <= it <= 1_000_000_000
 
 // Metres of rise in each kilometre, in the direction of travel, so downhill is negative.
 pub type Gradient = Permille

@@ -29,6 +29,15 @@ pub spec fn is_within_table(line: Line, train: Train) -> Bool {
   }
 }
 
+// A later signal's warning never starts further back than an earlier signal's.
+pub spec fn are_in_order(warnings: [Stop?]) -> Bool {
+  every i in 0..warnings.size {
+    every j in 0..i {
+      if warnings[j] is some(earlier) { warnings[i] is some(later) and later.from >= earlier.from }
+    }
+  }
+}
+
 // Returns none if the train is still moving at the line's last signal.
 fn stop_from(line: Line, train: Train, from: Size) -> Stop? {
   proved require from < line.blocks.size, is_within_table(line, train)
@@ -66,6 +75,8 @@ pub fn find(line: Line, train: Train) -> List<Stop?> {
     }
   }
 
+  claim if succeeds { are_in_order(result) }
+
   for block in line.blocks {
     if not train.braking.covers_speed(block.speed) { fail OutsideTable.speed(block) }
     if not train.braking.covers_gradient(block.gradient) { fail OutsideTable.gradient(block) }
@@ -79,6 +90,8 @@ pub fn find(line: Line, train: Train) -> List<Stop?> {
 
   // A train that stands by one signal also stands by the next, so that can use the same warning.
   for signal in 1..warnings.size {
+    invariant are_in_order(warnings.first_items(signal))
+
     earlier = warnings[signal - 1] else continue
     if warnings[signal] is some(own) and own.from > earlier.from { continue }
     warnings[signal] = earlier

@@ -1,0 +1,122 @@
+// Works out each signal's headway, and the line's.
+import ./line { Line }
+import ./running
+import ./train { Train }
+import ./units { Distance, Metres, Time }
+import ./warnings { Stop }
+
+pub data Margins { sighting: Time, overlap: Distance }
+
+pub data Signal {
+  warning: Stop?,        // how a train is stopped when this signal is at danger
+  waits_for: Size,       // the furthest block that has to be free for this signal to be clear
+  run: Metres,           // how far the leading train runs from this signal until that block is free
+  headway: Int,          // in seconds
+  is_provisional: Bool,  // whether that run passes the end of the line, where the track is unknown
+}
+
+// There's a Signal for each block. `limiting` is the index of the first with the longest headway.
+pub data Plan { signals: List<Signal>, limiting: Size }
+
+// No signal has a warning within the line, so any headway would leave the braking out.
+pub type TooShort {}
+
+// Whether a train in `block` keeps `signal` at danger or at a warning. If the block's warning
+// starts before the line does, that goes for every signal up to the block.
+fn holds(block: Size, warning: Stop?, signal: Size) -> Bool {
+  claim result
+    == (signal <= block and (warning is none or warning is some(stop) and stop.from <= signal))
+
+  (warning?.from else 0) <= signal <= block
+}
+
+// Warnings start in the order of their signals, so the blocks that hold a signal are adjacent.
+fn furthest_holder(stops: [Stop?], signal: Size) -> Size {
+  proved require signal < stops.size, warnings.are_in_order(stops)
+
+  claim signal <= result < stops.size
+  claim every block, warning in stops {
+    if holds(block, warning, signal) { block <= result }
+  }
+
+  var block = signal
+  while block + 1 < stops.size and holds(block + 1, stops[block + 1], signal) { block += 1 }
+  block
+}
+
+// Returns where the leading train's head is when `block` becomes free.
+fn free_at(line: Line, train: Train, margins: Margins, block: Size) -> Metres {
+  claim result - train.length == line.blocks[block].end + margins.overlap
+
+  line.blocks[block].end + margins.overlap + train.length
+}
+
+// Both trains run alike, so the second sights `signal` a headway after the first one did. By then
+// the first has to have run from the signal until `block` is free.
+fn headway(line: Line, train: Train, margins: Margins, signal: Size, block: Size) -> Int {
+  spec start = line.blocks[signal].start
+  spec running_time = running.time(line, train.length, start, free_at(line, train, margins, block))
+  claim result * 1000 >= margins.sighting.units + running_time.units
+
+  from = line.blocks[signal].start
+  to = free_at(line, train, margins, block)
+  (margins.sighting + running.time(line, train.length, from, to)).to_int(:ceiling)
+}
+
+pub fn plan(line: Line, train: Train, margins: Margins) -> Plan {
+  claim if succeeds { warnings.is_within_table(line, train) }
+  claim if succeeds {
+    result.signals.size == line.blocks.size and every index, signal in result.signals {
+      if signal.warning is some(stop) { stop.to <= index and stop.is_safe(line, train) }
+    }
+  }
+
+  // No signal is clear while a block that holds it is occupied.
+  claim if succeeds {
+    every index, signal in result.signals {
+      every block, ahead in result.signals {
+        if holds(block, ahead.warning, index) { block <= signal.waits_for }
+      }
+    }
+  }
+
+  // The line's headway is enough for every signal.
+  claim if succeeds {
+    result.limiting < result.signals.size and every index, signal in result.signals {
+      signal.headway == headway(line, train, margins, index, signal.waits_for)
+        and signal.headway <= result.signals[result.limiting].headway
+    }
+  }
+
+  stops = warnings.find(line, train)
+  if stops.all(stop => stop is none) { fail TooShort {} }
+
+  var signals = List<Signal>()
+  for index, block in line.blocks {
+    invariant every i, signal in signals {
+      signal.warning == stops[i] and signal.waits_for == furthest_holder(stops, i)
+    }
+
+    waits_for = furthest_holder(stops, index)
+    free = free_at(line, train, margins, waits_for)
+    signals.push(Signal {
+      warning: stops[index],
+      waits_for,
+      run: free - block.start,
+      headway: headway(line, train, margins, index, waits_for),
+      is_provisional: free > line.length(),
+    })
+  }
+
+  limiting = signals.find_max_by(signal => signal.headway) else panic("the line has a warning")
+  Plan { signals, limiting }
+}
+
+pub fn trains_per_hour(headway_seconds: Int) -> Int {
+  require headway_seconds > 0
+
+  // That many trains fit in an hour, and one more wouldn't.
+  claim result * headway_seconds <= 3600 < (result + 1) * headway_seconds
+
+  3600 / headway_seconds
+}

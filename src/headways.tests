@@ -1,0 +1,62 @@
+import ./samples { line_of, sample_train }
+import ./units { Gradient, Length, Speed }
+
+// The sample train is 200 m long. At 72 km/h it runs 20 m a second, and stops in 500 m on the
+// level.
+fn plan_of(
+  blocks: [(Length, Gradient, Speed)],
+  sighting: Time = 8,
+  overlap: Distance = 180,
+) -> Plan {
+  plan(line_of(blocks), sample_train(), Margins { sighting, overlap })
+}
+
+test "with one block of warning, a headway is sighting, two blocks, the overlap and the train" {
+  first = plan_of([(500, 0, 72); 5]).signals[0]
+  expect first.waits_for == 1
+  expect first.run == 500 + 500 + 180 + 200
+  expect first.headway == 8 + 69
+}
+
+test "with two blocks of warning, it's three blocks" {
+  first = plan_of([(250, 0, 72); 6]).signals[0]
+  expect first.waits_for == 2
+  expect first.headway == 8 + 57  // 1,130 m take 56.5 s.
+}
+
+test "the least excess costs a whole second" {
+  expect plan_of([(500, 0, 72); 5], overlap: 180.001).signals[0].headway == 78
+  expect plan_of([(500, 0, 72); 5], sighting: 8.001).signals[0].headway == 78
+}
+
+test "sighting and running are added before they're rounded" {
+  expect plan_of([(250, 0, 72); 6], sighting: 8.5).signals[0].headway == 65
+}
+
+test "a fall lengthens the headway of the signals that warn of it" {
+  result =
+    plan_of([(500, 0, 72), (500, 0, 72), (500, -10, 72), (600, 0, 72), (500, 0, 72), (500, 0, 72)])
+  expect result.signals.map(signal => signal.waits_for) == [1, 3, 3, 4, 5, 5]
+  expect result.signals.map(signal => signal.headway) == [77, 107, 82, 82, 77, 52]
+  expect result.limiting == 1
+}
+
+test "the first of equal headways limits the line" {
+  expect plan_of([(500, 0, 72); 5]).limiting == 0
+}
+
+test "a headway is provisional if the leading train runs past the end of the line" {
+  exact = plan_of([(500, 0, 72), (500, 0, 72), (380, 0, 72)])
+  expect exact.signals.map(signal => signal.is_provisional) == [false, true, true]
+  expect plan_of([(500, 0, 72), (500, 0, 72), (379.999, 0, 72)]).signals[0].is_provisional
+}
+
+test "a line with no room for a warning is refused" {
+  expect plan_of([]) fails TooShort {}
+  expect plan_of([(5000, 0, 72)]) fails TooShort {}
+  expect plan_of([(499, 0, 72), (5000, 0, 72)]) fails TooShort {}
+}
+
+expect trains_per_hour(120) == 30
+expect trains_per_hour(121) == 29
+expect trains_per_hour(3601) == 0
