@@ -1,0 +1,60 @@
+import ./line { Block }
+
+const header = "signal,length_m,gradient_permille,speed_kmh\n"
+
+// Returns the line number and the message with which a file is refused.
+fn refusal(read_file: fn() fails Mistake) -> Text {
+  read_file() catch e { return "{e.line_number else 0}: {e.message}" }
+  "accepted"
+}
+
+fn line_refusal(text: Str) -> Text {
+  refusal(() => { _ = read_line(text) })
+}
+
+test "a line is read exactly" {
+  expect read_line("{header}A,1000.125,-2.5,80\nB 2,500,+3,120.7\n").blocks == [
+    Block { signal: "A", start: 0, end: 1000.125, gradient: -2.5, speed: 80 },
+    Block { signal: "B 2", start: 1000.125, end: 1500.125, gradient: 3, speed: 120.7 },
+  ]
+}
+
+test "a spreadsheet's marks and padding are accepted" {
+  text = "\u{feff}signal, length_m, gradient_permille, speed_kmh,\r\n,,,,\r\n\r\n\"A,1\", 10 ,0,80,"
+  expect read_line(text).blocks
+    == [Block { signal: "A,1", start: 0, end: 10, gradient: 0, speed: 80 }]
+}
+
+test "a line file needs its header and a block" {
+  expect line_refusal("") == "0: the file is empty"
+  expect line_refusal(header) == "0: there are no blocks"
+  expect line_refusal("signal,length_m,speed_kmh,gradient_permille\nA,1000,80,0")
+    == "1: the first row has to be signal,length_m,gradient_permille,speed_kmh"
+}
+
+test "a block that can't be read is refused, with its line number" {
+  cells = "2: a block needs 4 cells: signal,length_m,gradient_permille,speed_kmh"
+  expect line_refusal("{header}A,1000,0") == cells
+  expect line_refusal("{header}A,1,000,0,80") == cells
+  expect line_refusal("{header}A,1000,,80")
+    == `2: can't read "" as a gradient with at most 3 decimal places`
+  expect line_refusal("{header}\nA,1000.0001,0,80")
+    == `3: can't read "1000.0001" as a length with at most 3 decimal places`
+  expect line_refusal("{header}\"A,1000,0,80") == "2: a quote isn't closed"
+}
+
+test "a signal needs a printable name of its own" {
+  expect line_refusal("{header}{each("", "A\u{1b}B")},1000,0,80")
+    == "2: a signal needs a name, with no control characters"
+  expect line_refusal("{header}A,1000,0,80\nA,1000,0,80") == "3: signal A is listed twice"
+}
+
+test "a block's numbers have to be in range" {
+  bad = each("0", "-1", "1000000000.001")
+  expect line_refusal("{header}A,{bad},0,80")
+    == "2: a length has to be above 0, and at most a billion metres"
+  expect line_refusal("{header}A,1000,0,{bad}")
+    == "2: a block's speed has to be above 0, and at most a billion km/h"
+  expect line_refusal("{header}A,1e9,0,80\nB,1,0,80")
+    == "3: the line is longer than a billion metres"
+}
