@@ -1,7 +1,9 @@
 // Reads the line and the train from their CSV files. README.md describes the layouts.
 import csv
+import ./braking { Table }
 import ./line { Line }
-import ./units { Gradient, Kmh, Length, Metres, Speed }
+import ./train { Train }
+import ./units { Distance, Gradient, Kmh, Length, Metres, Speed }
 
 // `line_number` is none if the mistake is that something is missing from the file.
 pub data Mistake { line_number: Size?, message: Text }
@@ -73,4 +75,53 @@ pub fn read_line(text: Str) -> Line {
   }
 
   line
+}
+
+fn Row.braking_row(self) -> braking.Row {
+  speed = @number<Kmh>(0, "a speed")
+  if speed < 0 { fail @mistake("a speed can't be negative") }
+
+  var distances = List<Distance>()
+  for column in 1..@cells.size {
+    distance = Distance.of(@number<Metres>(column, "a stopping distance"))
+      else fail @mistake("a stopping distance has to be from 0 to a billion metres")
+    if distance == 0 and speed > 0 { fail @mistake("a moving train can't stop in 0 metres") }
+    distances.push(distance)
+  }
+
+  braking.Row { speed, distances }
+}
+
+pub fn read_train(text: Str) -> Train {
+  rows = read_rows(text)
+  if rows.size < 3 {
+    fail Mistake {
+      line_number: none,
+      message: "expected a row with the train's length, a row of gradients, and a row for each speed",
+    }
+  }
+
+  (length_row, header) = (rows[0], rows[1])
+  if length_row.cells.size != 2 or length_row.cells[0] != "length_m" {
+    fail length_row.mistake("the first row has to be length_m and then the train's length")
+  }
+
+  length = length_row.length(1)
+
+  if header.cells[0] != "speed_kmh" {
+    fail header.mistake("the second row has to be speed_kmh and then the table's gradients")
+  }
+
+  var gradients = List<Gradient>()
+  for column in 1..header.cells.size {
+    gradients.push(header.number<Gradient>(column, "a gradient"))
+  }
+
+  var braking_table = Table.new(gradients) catch flaw { fail header.mistake(flaw.message) }
+  for row in rows[2..] {
+    entries = row.braking_row()
+    braking_table.add(entries) catch flaw { fail row.mistake(flaw.message) }
+  }
+
+  Train { length, braking: braking_table }
 }

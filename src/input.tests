@@ -1,4 +1,5 @@
 import ./line { Block }
+import ./samples { sample_train }
 
 const header = "signal,length_m,gradient_permille,speed_kmh\n"
 
@@ -57,4 +58,53 @@ test "a block's numbers have to be in range" {
     == "2: a block's speed has to be above 0, and at most a billion km/h"
   expect line_refusal("{header}A,1e9,0,80\nB,1,0,80")
     == "3: the line is longer than a billion metres"
+}
+
+const train_top = "length_m,200\nspeed_kmh,-10,0\n"
+
+fn train_refusal(text: Str) -> Text {
+  refusal(() => { _ = read_train(text) })
+}
+
+test "a train is read exactly" {
+  text = """
+    length_m,200,,,
+    speed_kmh, -20, -10, 0, 10
+    36, 200, 150, 120, 100
+    72, 800, 600, 500, 400
+    144, 3000, 2400, 2000, 1700
+    """
+  expect read_train(text) == sample_train()
+}
+
+test "a train file needs its length, its gradients and a speed" {
+  expect train_refusal(each("", train_top))
+    == "0: expected a row with the train's length, a row of gradients, and a row for each speed"
+  expect train_refusal("{each("length_ft,200", "length_m", "length_m,1,200")}\nspeed_kmh,0\n80,500")
+    == "1: the first row has to be length_m and then the train's length"
+  expect train_refusal("length_m,0\nspeed_kmh,0\n80,500")
+    == "1: a length has to be above 0, and at most a billion metres"
+  expect train_refusal("length_m,200\nspeed_mph,0\n80,500")
+    == "2: the second row has to be speed_kmh and then the table's gradients"
+  expect train_refusal("length_m,200\nspeed_kmh\n80") == "2: the braking table has no gradients"
+}
+
+test "a table can't have gaps" {
+  expect train_refusal("{train_top}80,600,")
+    == "3: there has to be one stopping distance for each gradient"
+  expect train_refusal("{train_top}80,,500")
+    == `3: can't read "" as a stopping distance with at most 3 decimal places`
+}
+
+test "only a standing train stops in no distance" {
+  expect train_refusal("{train_top}0,0,0\n80,600,500") == "accepted"
+  expect train_refusal("{train_top}80,600,0") == "3: a moving train can't stop in 0 metres"
+  expect train_refusal("{train_top}80,600,-1")
+    == "3: a stopping distance has to be from 0 to a billion metres"
+  expect train_refusal("{train_top}-1,600,500") == "3: a speed can't be negative"
+}
+
+test "a table that contradicts itself is refused at the row that does" {
+  expect train_refusal("{train_top}40,200,150\n80,500,600")
+    == "4: a stopping distance gets shorter downhill (downhill gradients are negative)"
 }
