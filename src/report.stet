@@ -1,0 +1,79 @@
+// Words the results, and the reasons for refusing a line.
+import unicode
+import ./braking { Entry, Table }
+import ./headways { Plan }
+import ./line { Line }
+import ./warnings { OutsideTable }
+
+fn number<D: Decimal>(value: D) -> Text { value.text().without_trailing_zeros() }
+
+fn entry_text(entry: Entry) -> Text {
+  "{number(entry.distance)} m ({number(entry.speed)} km/h, {number(entry.gradient)}‰)"
+}
+
+fn signal_row(line: Line, plan: Plan, index: Size) -> List<Text> {
+  signal = plan.signals[index]
+  var row: List<Text> = [line.blocks[index].signal]
+  if signal.warning is some(stop) {
+    row.push(line.blocks[stop.from].signal)
+    row.push(line.blocks[stop.to].signal)
+    row.push(entry_text(stop.entry))
+  } else {
+    row.extend(["before the line", "-", "-"])
+  }
+
+  var notes = List<Text>()
+  if signal.headway == plan.signals[plan.limiting].headway { notes.push("longest") }
+  if signal.is_provisional { notes.push("provisional") }
+
+  row.push(line.blocks[signal.waits_for].signal)
+  row.push("{number(signal.run)} m")
+  row.push("{signal.headway} s")
+  if not notes.is_empty() { row.push(notes.join(", ")) }
+  row
+}
+
+fn summary(line: Line, plan: Plan) -> Text {
+  limiting = plan.signals[plan.limiting]
+  block = line.blocks[limiting.waits_for].signal
+  signal = line.blocks[plan.limiting].signal
+  caveat = if limiting.is_provisional { " (provisional)" } else { "" }
+  """
+    Line headway: {limiting.headway} s{caveat}
+    Trains an hour: {headways.trains_per_hour(limiting.headway)}{caveat}
+    Limiting block: {block}, which holds signal {signal}
+    """
+}
+
+const provisional_note = """
+  A provisional headway depends on the track after the last block. It may really be longer,
+  and then so may the line's. Add the next blocks to settle it.
+  """
+
+pub fn text(line: Line, plan: Plan) -> Text {
+  var rows: List<List<Text>> = [
+    ["Signal", "Warning from", "Stops by", "Stopping distance", "Waits for", "Run", "Headway"],
+  ]
+  for index in 0..plan.signals.size { rows.push(signal_row(line, plan, index)) }
+
+  signals = unicode.format_table(rows, [:left, :left, :left, :left, :left, :right, :right])
+  "{signals}\n{summary(line, plan)}\n\n{provisional_note}\n"
+}
+
+pub fn outside_table(problem: OutsideTable, braking_table: Table) -> Text {
+  match problem {
+    :speed(block) => {
+      speeds = braking_table.rows.map(row => row.speed)
+      outside(block.signal, "speed", block.speed, speeds, " km/h")
+    }
+    :gradient(block) =>
+      outside(block.signal, "gradient", block.gradient, braking_table.gradients, "‰")
+  }
+}
+
+fn outside<D: Decimal>(block: Str, what: Str, value: D, listed: [D], unit: Str) -> Text {
+  covered = "{number(listed[0])} to {number(listed[listed.size - 1])}{unit}"
+  "block {block}: the {what} of {number(value)}{unit} is outside the braking table ({covered})"
+}
+
+pub const too_short = "the line is too short: no signal is far enough back to warn of a later one"
