@@ -60,3 +60,39 @@ test "a line with no room for a warning is refused" {
 expect trains_per_hour(120) == 30
 expect trains_per_hour(121) == 29
 expect trains_per_hour(3601) == 0
+
+// Any length, to the millimetre, with any gradient and speed in the sample table.
+type ShortLength = Length where it <= 1500
+type ListedGradient = Gradient where -20 <= it <= 10
+type ListedSpeed = Speed where 36 <= it <= 144
+data AnyBlock { length: ShortLength, gradient: ListedGradient, speed: ListedSpeed }
+
+// The first block has room for any stop, so the line is never too short.
+fn signals_after_approach(blocks: [AnyBlock]) -> List<Signal> {
+  var all: List<(Length, Gradient, Speed)> = [(3000, 0, 72), (100, 0, 72)]
+  for block in blocks { all.push((block.length, block.gradient, block.speed)) }
+  plan_of(all).signals
+}
+
+test "more blocks change only the provisional headways" (
+  known: List<AnyBlock>,
+  more: List<AnyBlock>,
+) {
+  longer = signals_after_approach(known + more)
+  for index, signal in signals_after_approach(known) {
+    if not signal.is_provisional { expect longer[index] == signal }
+  }
+}
+
+test "a steeper fall never shortens a headway" (
+  before: List<AnyBlock>,
+  block: AnyBlock,
+  after: List<AnyBlock>,
+  gradient: ListedGradient,
+) {
+  steeper = AnyBlock { ..block, gradient: min(block.gradient, gradient) }
+  changed = signals_after_approach(before + [steeper] + after)
+  for index, signal in signals_after_approach(before + [block] + after) {
+    expect changed[index].headway >= signal.headway
+  }
+}

@@ -1,5 +1,6 @@
 // These tests run the real main on a simulated machine.
 import server/scenarios { CommandResult, run_command, start_command, write_file }
+import ./model { World }
 
 const example_line: Str = embed "../examples/line.csv"
 const example_train: Str = embed "../examples/train.csv"
@@ -85,5 +86,32 @@ test "a reader that goes away ends the tool with 141" with scenarios {
     process = start_command(usual)
     process.close_output()
     expect process.wait_for_exit(1m) == 141
+  })
+}
+
+// Puts one space between a row's words, and leaves out the speed and gradient of its table entry.
+fn simplified(row: Str) -> Text {
+  (before, rest) = row.cut('(')
+  kept = if rest is some(entry) and entry.cut_text("‰)").1 is some(after) {
+    "{before}{after}"
+  } else {
+    "{row}"
+  }
+
+  kept.words().list().join(" ")
+}
+
+test "the report matches a slow model" (world: World) with scenarios {
+  with_example(() => {
+    write_file("line.csv", world.line_file())
+    write_file("train.csv", world.train_file())
+    outcome = run_command("line.csv train.csv {world.options()}")
+    if world.expected_lines() is some(expected) {
+      expect outcome.exit_code == 0
+      expect outcome.stdout.lines()[1..expected.size + 1].map(simplified) == expected
+    } else {
+      expect outcome
+        == stopped(1, "the line is too short: no signal is far enough back to warn of a later one")
+    }
   })
 }
