@@ -20,3 +20,20 @@
 4. A block counts as free only once the leading train's tail has cleared the overlap past its end.
 5. A train that follows at the line's headway never sights a warning signal.
 6. Nothing is rounded toward a shorter distance, a shorter time or more trains an hour.
+
+## Other rules
+- A line is refused as too short if none of its signals has a warning within it, since any headway
+  would leave the braking out.
+- A block whose warning starts before the line holds every signal up to it. Signals before the first
+  aren't rated.
+- Provisional headways count toward the line's. The line's is marked too if the limiting signal's is.
+- The running time is rounded up to a millisecond for each stretch at one speed.
+- A number with more than three decimal places is refused rather than rounded, since a longer block is
+  safer for timing and a shorter one for braking.
+- Lengths, distances, the whole line, a block's speed and the sighting time can be at most a billion
+  of their units. That only keeps the arithmetic exact. The sighting time and the overlap may be 0.
+- A stopping distance of 0 is refused unless its speed is 0.
+- A signal's name can't be empty, be repeated or have control characters.
+- Blank rows, spaces around a cell and empty cells at the end of a row are ignored. Headers have to
+  match exactly, so that other units or a swapped column can't slip through.
+- Only the first mistake is reported, and then no results are printed.
