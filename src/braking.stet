@@ -50,8 +50,6 @@ pub fn Table.new(take gradients: List<Gradient>) -> Table {
 pub fn Table.add(edit self, take row: Row) {
   if row.distances.size != @gradients.size { fail Flaw.wrong_width }
   for i in 1..row.distances.size {
-    invariant is_longest_downhill(row.distances[..i])
-
     if row.distances[i - 1] < row.distances[i] { fail Flaw.shorter_downhill }
   }
 

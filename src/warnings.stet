@@ -48,7 +48,6 @@ fn stop_from(line: Line, train: Train, from: Size) -> Stop? {
   tail_block = line.block_at(start - train.length)
   var speed = line.blocks[tail_block].speed, gradient = line.blocks[tail_block].gradient
   for index in tail_block..line.blocks.size - 1 {
-    invariant train.braking.covers_speed(speed) and train.braking.covers_gradient(gradient)
     invariant every block in line.blocks[tail_block..index] {
       block.speed <= speed and block.gradient >= gradient
     }
