@@ -1,0 +1,40 @@
+// Describes how a train moves, for the claims about running times and headways. None of this is
+// built, and it shares nothing with the code that times a run.
+import ./line { Line }
+import ./units { Length }
+
+// `arrivals[n]` is when the train's head is n millimetres past the line's first signal. Times are
+// in ticks, and a tick can be as short as it takes for none of them to be rounded.
+pub spec data Journey { ticks_per_second: Int, arrivals: List<Int> }
+
+// Whether a part of the train is in a block while its head covers the millimetre after `head`. The
+// last block carries on past the end of the line.
+pub spec fn is_in_block(line: Line, train_length: Length, head: Int, index: Int) -> Bool {
+  0 <= index < line.blocks.size
+    and line.blocks[index].start.units <= head
+    and (head - train_length.units < line.blocks[index].end.units or index == line.blocks.size - 1)
+}
+
+spec fn Journey.moves_forward(self) -> Bool {
+  @ticks_per_second > 0 and every later in 0..@arrivals.size {
+    every earlier in 0..later { @arrivals[earlier] <= @arrivals[later] }
+  }
+}
+
+// The train is never slower than the slowest block that it's in. A speed's units are metres an
+// hour, so a millimetre takes 3.6 seconds divided by them.
+pub spec fn Journey.keeps_up(self, line: Line, train_length: Length) -> Bool {
+  @moves_forward() and every head in 0..@arrivals.size - 1 {
+    ticks = @arrivals[head + 1] - @arrivals[head]
+    any index, block in line.blocks {
+      is_in_block(line, train_length, head, index)
+        and ticks * block.speed.units * 10 <= 36 * @ticks_per_second
+    }
+  }
+}
+
+// Whether the head gets from one position to the other within that many milliseconds.
+pub spec fn Journey.runs_within(self, from: Int, to: Int, milliseconds: Int) -> Bool {
+  0 <= from <= to < @arrivals.size
+    and (@arrivals[to] - @arrivals[from]) * 1000 <= milliseconds * @ticks_per_second
+}
