@@ -1,4 +1,5 @@
 // Works out each signal's headway, and the line's.
+import ./journeys { Journey }
 import ./line { Line }
 import ./running
 import ./train { Train }
@@ -51,12 +52,33 @@ fn free_at(line: Line, train: Train, margins: Margins, block: Size) -> Metres {
   line.blocks[block].end + margins.overlap + train.length
 }
 
+// In that many seconds, less the sighting time, any train that keeps up with the line's speeds gets
+// from `signal` until its tail has cleared the overlap past `block`.
+pub spec fn is_enough(
+  seconds: Int,
+  line: Line,
+  train: Train,
+  margins: Margins,
+  signal: Int,
+  block: Int,
+) -> Bool {
+  0 <= signal < line.blocks.size and 0 <= block < line.blocks.size and every journey: Journey {
+    from = line.blocks[signal].start.units
+    to = line.blocks[block].end.units + margins.overlap.units + train.length.units
+    if journey.keeps_up(line, train.length) and to < journey.arrivals.size {
+      journey.runs_within(from, to, seconds * 1000 - margins.sighting.units)
+    }
+  }
+}
+
 // Both trains run alike, so the second sights `signal` a headway after the first one did. By then
 // the first has to have run from the signal until `block` is free.
 fn headway(line: Line, train: Train, margins: Margins, signal: Size, block: Size) -> Int {
   spec start = line.blocks[signal].start
   spec running_time = running.time(line, train.length, start, free_at(line, train, margins, block))
   claim result * 1000 >= margins.sighting.units + running_time.units
+  claim (result - 1) * 1000 < margins.sighting.units + running_time.units
+  claim is_enough(result, line, train, margins, signal, block)
 
   from = line.blocks[signal].start
   to = free_at(line, train, margins, block)
@@ -80,6 +102,12 @@ pub fn plan(line: Line, train: Train, margins: Margins) -> Plan {
     }
   }
 
+  claim if succeeds {
+    every index, signal in result.signals {
+      is_enough(signal.headway, line, train, margins, index, signal.waits_for)
+    }
+  }
+
   // The line's headway is enough for every signal.
   claim if succeeds {
     result.limiting < result.signals.size and every index, signal in result.signals {
@@ -95,6 +123,10 @@ pub fn plan(line: Line, train: Train, margins: Margins) -> Plan {
   for index, block in line.blocks {
     invariant every i, signal in signals {
       signal.warning == stops[i] and signal.waits_for == furthest_holder(stops, i)
+    }
+
+    invariant every i, signal in signals {
+      is_enough(signal.headway, line, train, margins, i, signal.waits_for)
     }
 
     waits_for = furthest_holder(stops, index)

@@ -1,0 +1,54 @@
+// States what a headway is for: that the second of two trains is never checked by the first. It
+// watches both at each moment, and doesn't say how a headway is worked out. None of this is built.
+import ./headways { Margins, Plan }
+import ./journeys { Journey }
+import ./line { Block, Line }
+import ./train { Train }
+
+// The second train makes the same journey as the first, `gap` ticks later.
+spec data Traffic { line: Line, train: Train, margins: Margins, journey: Journey, gap: Int }
+
+// Returns when the first train's head reaches a position, in ticks. The journey goes on for as long
+// as the train can affect a signal.
+spec fn Traffic.arrival(self, millimetres: Int) -> Int { @journey.arrivals.get(millimetres) else 0 }
+
+spec fn Traffic.runs_through(self) -> Bool {
+  @journey.keeps_up(@line, @train.length) and every block in @line.blocks {
+    block.end.units + @margins.overlap.units + @train.length.units < @journey.arrivals.size
+  }
+}
+
+// Whether the first train's tail has cleared the overlap past the end of the block.
+spec fn Traffic.is_free(self, block: Block, now: Int) -> Bool {
+  tail = block.end.units + @margins.overlap.units
+  @arrival(tail + @train.length.units) <= now
+}
+
+// Whether the second train is within the sighting time of the block's signal.
+spec fn Traffic.is_sighting(self, block: Block, now: Int) -> Bool {
+  ticks_left = @arrival(block.start.units) + @gap - now
+  0 <= ticks_left * 1000 <= @margins.sighting.units * @journey.ticks_per_second
+}
+
+// A signal is clear if its own block is free, and so is every later one, unless the warning for
+// that starts after this signal.
+spec fn Traffic.is_clear(self, plan: Plan, signal: Int, now: Int) -> Bool {
+  every index, block in @line.blocks {
+    index < signal
+      or @is_free(block, now)
+      or plan.signals.get(index)?.warning is some(stop) and stop.from > signal
+  }
+}
+
+pub proof fn a_following_train_never_sights_a_warning(traffic: Traffic, now: Int) {
+  require traffic.runs_through()
+
+  claim if headways.plan(traffic.line, traffic.train, traffic.margins) returns plan {
+    line_headway = plan.signals[plan.limiting].headway
+    if traffic.gap >= line_headway * traffic.journey.ticks_per_second {
+      every signal, block in traffic.line.blocks {
+        if traffic.is_sighting(block, now) { traffic.is_clear(plan, signal, now) }
+      }
+    }
+  }
+}
