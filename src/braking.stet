@@ -96,6 +96,15 @@ pub fn Table.look_up(self, speed: Kmh, gradient: Gradient) -> Entry? {
       and not @gradients.any(it => entry.gradient < it <= gradient)
   }
 
+  // No entry for conditions that are at least as bad has a shorter distance.
+  claim if result is some(entry) {
+    every other: Entry {
+      if @lists(other) and other.speed >= speed and other.gradient <= gradient {
+        other.distance >= entry.distance
+      }
+    }
+  }
+
   if not @covers_speed(speed) or not @covers_gradient(gradient) { return none }
   row = @rows[try @rows.find_where(row => row.speed >= speed)]
   column = try @gradients.find_last_where(it => it <= gradient)

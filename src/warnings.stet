@@ -29,6 +29,16 @@ pub spec fn is_within_table(line: Line, train: Train) -> Bool {
   }
 }
 
+// No train can safely stop by `signal` from a later start than the warning's, nor from anywhere if
+// there's no warning.
+pub spec fn is_nearest(warning: Stop?, line: Line, train: Train, signal: Int) -> Bool {
+  every other: Stop {
+    if other.to <= signal and other.is_safe(line, train) {
+      warning is some(stop) and stop.from >= other.from
+    }
+  }
+}
+
 // A later signal's warning never starts further back than an earlier signal's.
 pub spec fn are_in_order(warnings: [Stop?]) -> Bool {
   every i in 0..warnings.size {
@@ -43,6 +53,11 @@ fn stop_from(line: Line, train: Train, from: Size) -> Stop? {
   proved require from < line.blocks.size, is_within_table(line, train)
 
   claim if result is some(stop) { stop.from == from and stop.is_safe(line, train) }
+  claim every other: Stop {
+    if other.from == from and other.is_safe(line, train) {
+      result is some(stop) and stop.to <= other.to
+    }
+  }
 
   start = line.blocks[from].start
   tail_block = line.block_at(start - train.length)
@@ -50,6 +65,12 @@ fn stop_from(line: Line, train: Train, from: Size) -> Stop? {
   for index in tail_block..line.blocks.size - 1 {
     invariant every block in line.blocks[tail_block..index] {
       block.speed <= speed and block.gradient >= gradient
+    }
+
+    invariant every other: Stop {
+      if other.from == from and other.is_safe(line, train) {
+        other.to > index and speed <= other.entry.speed and gradient >= other.entry.gradient
+      }
     }
 
     block = line.blocks[index]
@@ -75,6 +96,9 @@ pub fn find(line: Line, train: Train) -> List<Stop?> {
   }
 
   claim if succeeds { are_in_order(result) }
+  claim if succeeds {
+    every signal, warning in result { is_nearest(warning, line, train, signal) }
+  }
 
   for block in line.blocks {
     if not train.braking.covers_speed(block.speed) { fail OutsideTable.speed(block) }
@@ -84,12 +108,27 @@ pub fn find(line: Line, train: Train) -> List<Stop?> {
   // Of the stops that end at the same signal, the one that starts nearest to it is written last.
   var warnings: List<Stop?> = List.filled(line.blocks.size, none)
   for from in 0..line.blocks.size {
+    invariant every warning in warnings {
+      if warning is some(stop) { stop.from < from }
+    }
+
+    invariant every other: Stop {
+      if other.from < from and other.is_safe(line, train) {
+        any to in 0..other.to + 1 { warnings[to] is some(stop) and stop.from >= other.from }
+      }
+    }
+
     if stop_from(line, train, from) is some(stop) { warnings[stop.to] = stop }
   }
 
   // A train that stands by one signal also stands by the next, so that can use the same warning.
   for signal in 1..warnings.size {
     invariant are_in_order(warnings.first_items(signal))
+    invariant every other: Stop {
+      if other.is_safe(line, train) {
+        any to in 0..other.to + 1 { warnings[to] is some(stop) and stop.from >= other.from }
+      }
+    }
 
     earlier = warnings[signal - 1] else continue
     if warnings[signal] is some(own) and own.from > earlier.from { continue }
