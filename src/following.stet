@@ -51,4 +51,35 @@ pub proof fn a_following_train_never_sights_a_warning(traffic: Traffic, now: Int
       }
     }
   }
+
+  if headways.plan(traffic.line, traffic.train, traffic.margins) returns plan {
+    line_headway = plan.signals[plan.limiting].headway
+    prove every signal, block in traffic.line.blocks {
+      if traffic.gap >= line_headway * traffic.journey.ticks_per_second
+          and traffic.is_sighting(block, now) {
+        traffic.is_clear(plan, signal, now)
+      }
+    } by {
+      own = plan.signals[signal]
+      prove own.headway <= line_headway
+      prove traffic.gap >= own.headway * traffic.journey.ticks_per_second
+      free_when_sighted(traffic, signal, own.waits_for, own.headway, now)
+    }
+  }
+}
+
+// By the time that a signal is sighted, every block is free as far as the one that it waits for.
+proof fn free_when_sighted(traffic: Traffic, signal: Int, waits_for: Int, headway: Int, now: Int) {
+  require traffic.runs_through()
+  require headways.is_enough(
+    headway, traffic.line, traffic.train, traffic.margins, signal, waits_for,
+  )
+  require traffic.gap >= headway * traffic.journey.ticks_per_second
+  require traffic.is_sighting(traffic.line.blocks[signal], now)
+
+  claim every index, block in traffic.line.blocks {
+    if index <= waits_for { traffic.is_free(block, now) }
+  }
+
+  prove traffic.is_free(traffic.line.blocks[waits_for], now)
 }

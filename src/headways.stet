@@ -36,6 +36,7 @@ fn furthest_holder(stops: [Stop?], signal: Size) -> Size {
   proved require signal < stops.size, warnings.are_in_order(stops)
 
   claim signal <= result < stops.size
+  claim result == signal or holds(result, stops[result], signal)
   claim every block, warning in stops {
     if holds(block, warning, signal) { block <= result }
   }
@@ -86,14 +87,29 @@ fn headway(line: Line, train: Train, margins: Margins, signal: Size, block: Size
 }
 
 pub fn plan(line: Line, train: Train, margins: Margins) -> Plan {
-  claim if succeeds { warnings.is_within_table(line, train) }
+  // A line is accepted just if it's within the table, and has room for a stop.
+  claim succeeds
+    == (warnings.is_within_table(line, train) and any stop: Stop { stop.is_safe(line, train) })
   claim if succeeds {
     result.signals.size == line.blocks.size and every index, signal in result.signals {
       if signal.warning is some(stop) { stop.to <= index and stop.is_safe(line, train) }
     }
   }
 
-  // No signal is clear while a block that holds it is occupied.
+  claim if succeeds {
+    every index, signal in result.signals {
+      warnings.is_nearest(signal.warning, line, train, index)
+    }
+  }
+
+  // No signal is clear while a block that holds it is occupied, and it waits for no other.
+  claim if succeeds {
+    every index, signal in result.signals {
+      signal.waits_for < result.signals.size
+        and holds(signal.waits_for, result.signals[signal.waits_for].warning, index)
+    }
+  }
+
   claim if succeeds {
     every index, signal in result.signals {
       every block, ahead in result.signals {
@@ -108,11 +124,26 @@ pub fn plan(line: Line, train: Train, margins: Margins) -> Plan {
     }
   }
 
+  // A run ends as the tail clears the overlap, and it's provisional if the head has left the line.
+  claim if succeeds {
+    every index, signal in result.signals {
+      head = line.blocks[index].start + signal.run
+      head - train.length == line.blocks[signal.waits_for].end + margins.overlap
+        and signal.is_provisional == line.blocks.all(block => block.end < head)
+    }
+  }
+
   // The line's headway is enough for every signal.
   claim if succeeds {
     result.limiting < result.signals.size and every index, signal in result.signals {
       signal.headway == headway(line, train, margins, index, signal.waits_for)
         and signal.headway <= result.signals[result.limiting].headway
+    }
+  }
+
+  claim if succeeds {
+    every signal in result.signals[..result.limiting] {
+      signal.headway < result.signals[result.limiting].headway
     }
   }
 
