@@ -3,7 +3,7 @@ import ./journeys { Journey }
 import ./line { Line }
 import ./running
 import ./train { Train }
-import ./units { Distance, Metres, Time }
+import ./units { Distance, Metres, Position, Time }
 import ./warnings { Stop }
 
 pub data Margins { sighting: Time, overlap: Distance }
@@ -47,7 +47,7 @@ fn furthest_holder(stops: [Stop?], signal: Size) -> Size {
 }
 
 // Returns where the leading train's head is when `block` becomes free.
-fn free_at(line: Line, train: Train, margins: Margins, block: Size) -> Metres {
+fn free_at(line: Line, train: Train, margins: Margins, block: Size) -> Position {
   claim result - train.length == line.blocks[block].end + margins.overlap
 
   line.blocks[block].end + margins.overlap + train.length
@@ -87,6 +87,9 @@ fn headway(line: Line, train: Train, margins: Margins, signal: Size, block: Size
 }
 
 pub fn plan(line: Line, train: Train, margins: Margins) -> Plan {
+  claim never panics
+  claim terminates
+
   // A line is accepted just if it's within the table, and has room for a stop.
   claim succeeds
     == (warnings.is_within_table(line, train) and any stop: Stop { stop.is_safe(line, train) })
@@ -137,7 +140,7 @@ pub fn plan(line: Line, train: Train, margins: Margins) -> Plan {
   claim if succeeds {
     result.limiting < result.signals.size and every index, signal in result.signals {
       signal.headway == headway(line, train, margins, index, signal.waits_for)
-        and signal.headway <= result.signals[result.limiting].headway
+        and 0 < signal.headway <= result.signals[result.limiting].headway
     }
   }
 

@@ -4,10 +4,10 @@ part proofs/running
 
 import ./journeys { Journey }
 import ./line { Line }
-import ./units { Distance, Length, Metres, Seconds, Speed }
+import ./units { Distance, Length, Position, Seconds, Speed }
 
 // A part of a run at one speed. The positions are those of the train's head.
-pub data Leg { from: Metres, to: Metres, speed: Speed } where from < to
+pub data Leg { from: Position, to: Position, speed: Speed } where from < to
 
 // At 1 km/h, a metre takes 3,600 milliseconds.
 const milliseconds_per_metre = 3600
@@ -47,7 +47,7 @@ pub spec fn Leg.is_at_full_speed(self, line: Line, train_length: Length) -> Bool
 
 // Returns the leg that starts at `head`, and ends at `limit` or when the train next enters or
 // leaves a block.
-fn next_leg(line: Line, train_length: Length, head: Metres, limit: Metres) -> Leg {
+fn next_leg(line: Line, train_length: Length, head: Position, limit: Position) -> Leg {
   require not line.blocks.is_empty(), 0 <= head < limit
 
   claim result.from == head and result.to <= limit and result.keeps_to_speeds(line, train_length)
@@ -73,7 +73,7 @@ fn next_leg(line: Line, train_length: Length, head: Metres, limit: Metres) -> Le
 
 // Divides a run into legs. Neighbours at the same speed are joined, so that the time is rounded
 // only where the speed changes.
-pub fn legs(line: Line, train_length: Length, from: Distance, to: Metres) -> List<Leg> {
+pub fn legs(line: Line, train_length: Length, from: Distance, to: Position) -> List<Leg> {
   require not line.blocks.is_empty(), from < to
 
   claim result.size > 0 and result[0].from == from and result[result.size - 1].to == to
@@ -98,9 +98,11 @@ pub fn legs(line: Line, train_length: Length, from: Distance, to: Metres) -> Lis
 }
 
 // Returns how long the train's head takes to run from one position to another.
-pub fn time(line: Line, train_length: Length, from: Distance, to: Metres) -> Seconds {
+pub fn time(line: Line, train_length: Length, from: Distance, to: Position) -> Seconds {
   require not line.blocks.is_empty(), from < to
 
+  claim never panics
+  claim 0 < result.units <= (to.units - from.units) * 3600
   claim result.units == legs(line, train_length, from, to).sum(leg => leg.milliseconds())
 
   // A train that keeps up with the line's speeds never takes longer.
@@ -112,5 +114,12 @@ pub fn time(line: Line, train_length: Length, from: Distance, to: Metres) -> Sec
     legs_take_long_enough(line, train_length, journey, legs(line, train_length, from, to))
   }
 
-  legs(line, train_length, from, to).sum(leg => leg.time())
+  run = legs(line, train_length, from, to)
+  prove every n in 1..run.size + 1 {
+    0 < run[..n].sum(leg => leg.milliseconds()) <= (run[n - 1].to.units - from.units) * 3600
+  } by {
+    total_is_bounded(run[..n])
+  }
+
+  run.sum(leg => leg.time())
 }

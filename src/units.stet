@@ -11,5 +11,8 @@ pub type Distance = Metres where 0 <= it <= 1_000_000_000
 pub type Speed = Kmh where 0 < it <= 1_000_000_000
 pub type Time = Seconds where 0 <= it <= 1_000_000_000
 
+// A train's head can get as far as the longest line, overlap and train put together.
+pub type Position = Metres where 0 <= it <= 3_000_000_000
+
 // Metres of rise in each kilometre, in the direction of travel, so downhill is negative.
 pub type Gradient = Permille

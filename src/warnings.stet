@@ -67,6 +67,7 @@ fn stop_from(line: Line, train: Train, from: Size) -> Stop? {
       block.speed <= speed and block.gradient >= gradient
     }
 
+    invariant train.braking.covers_speed(speed) and train.braking.covers_gradient(gradient)
     invariant every other: Stop {
       if other.from == from and other.is_safe(line, train) {
         other.to > index and speed <= other.entry.speed and gradient >= other.entry.gradient

@@ -45,3 +45,14 @@ proof fn legs_take_long_enough(line: Line, train_length: Length, journey: Journe
 
   leg_takes_long_enough(line, train_length, journey, last)
 }
+
+// No speed is below a metre an hour, which takes 3,600 milliseconds for a millimetre.
+proof fn total_is_bounded(run: [Leg]) {
+  require run.size > 0, every i in 1..run.size { run[i].from == run[i - 1].to }
+
+  spec last = run[run.size - 1]
+  claim 0 < run.sum(leg => leg.milliseconds()) <= (last.to.units - run[0].from.units) * 3600
+
+  if run.size > 1 { total_is_bounded(run[..run.size - 1]) }
+  prove 0 < last.milliseconds() <= (last.to.units - last.from.units) * 3600
+}
