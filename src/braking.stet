@@ -37,6 +37,10 @@ spec fn is_below(slower: Row, faster: Row) -> Bool {
 }
 
 pub fn Table.new(take gradients: List<Gradient>) -> Table {
+  claim succeeds
+    == (gradients.size > 0 and every i in 1..gradients.size { gradients[i - 1] < gradients[i] })
+  claim if succeeds { result.gradients == old gradients and result.rows.is_empty() }
+
   if gradients.is_empty() { fail Flaw.no_gradients }
   for i in 1..gradients.size {
     if gradients[i - 1] >= gradients[i] { fail Flaw.gradient_order }
@@ -48,6 +52,13 @@ pub fn Table.new(take gradients: List<Gradient>) -> Table {
 // Rounding to a neighbouring entry is only safe if worse conditions never have a shorter distance,
 // so a row that says otherwise is refused. That also catches gradients with the opposite sign.
 pub fn Table.add(edit self, take row: Row) {
+  claim succeeds
+    == (row.distances.size == @gradients.size
+      and is_longest_downhill(row.distances)
+      and every slower in old @rows { is_below(slower, row) })
+  claim @gradients == old @gradients
+  claim @rows == if succeeds { old @rows + [old row] } else { old @rows }
+
   if row.distances.size != @gradients.size { fail Flaw.wrong_width }
   for i in 1..row.distances.size {
     if row.distances[i - 1] < row.distances[i] { fail Flaw.shorter_downhill }

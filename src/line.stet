@@ -22,6 +22,17 @@ pub fn Line.length(self) -> Distance {
 }
 
 pub fn Line.add(edit self, take signal: Text, length: Length, gradient: Gradient, speed: Speed) {
+  spec last_end = if (old @blocks).last() is some(last) { last.end } else { 0 }
+  claim succeeds == (last_end + length <= 1_000_000_000)
+  claim if succeeds {
+    @blocks.last() is some(added)
+      and @blocks == old @blocks + [added]
+      and added.signal == old signal
+      and added.end - added.start == length
+      and added.gradient == gradient
+      and added.speed == speed
+  }
+
   start = @length()
   end = Distance.of(start + length) else fail TooLong {}
   @blocks.push(Block { signal, start, end, gradient, speed })
