@@ -37,6 +37,27 @@ fn read_file<T: Owned>(file: cli.File, parse: fn(Str) -> T fails input.Mistake) 
 }
 
 fn run(options: Options) {
+  // The report is of a plan for the line and the train that were read, and the given margins.
+  claim before report.text(line, plan) {
+    any headways.plan(planned_line, train, margins) returned planned {
+      planned_line == line
+        and planned == plan
+        and margins.sighting == options.sighting
+        and margins.overlap == options.overlap
+        and input.read_line returned line
+        and input.read_train returned train
+    }
+  }
+
+  // That report is printed whole, and nothing is printed without a plan.
+  claim if succeeds {
+    any report.text returned text { io.printed() == text.bytes }
+  }
+
+  claim before io.with_stdout(_) { headways.plan returned _ }
+  claim never uses Stdout except [io.with_stdout]
+  claim never uses Console except [io.with_stdout]
+
   line = read_file(options.line, input.read_line)
   train = read_file(options.train, input.read_train)
   margins = Margins { sighting: options.sighting, overlap: options.overlap }
