@@ -89,17 +89,7 @@ test "a reader that goes away ends the tool with 141" with scenarios {
   })
 }
 
-// Puts one space between a row's words, and leaves out the speed and gradient of its table entry.
-fn simplified(row: Str) -> Text {
-  (before, rest) = row.cut('(')
-  kept = if rest is some(entry) and entry.cut_text("‰)").1 is some(after) {
-    "{before}{after}"
-  } else {
-    "{row}"
-  }
-
-  kept.words().list().join(" ")
-}
+fn single_spaced(row: Str) -> Text { row.words().list().join(" ") }
 
 test "the report matches a slow model" (world: World) with scenarios {
   with_example(() => {
@@ -108,7 +98,7 @@ test "the report matches a slow model" (world: World) with scenarios {
     outcome = run_command("line.csv train.csv {world.options()}")
     if world.expected_lines() is some(expected) {
       expect outcome.exit_code == 0
-      expect outcome.stdout.lines()[1..expected.size + 1].map(simplified) == expected
+      expect outcome.stdout.lines()[1..expected.size + 1].map(single_spaced) == expected
     } else {
       expect outcome
         == stopped(1, "the line is too short: no signal is far enough back to warn of a later one")

@@ -56,13 +56,12 @@ fn World.touched(self, from: Int, to: Int) -> List<Section> {
   List.filled_by(to - from + @train_steps, i => @section_at(from - @train_steps + i))
 }
 
-// Returns the shortest distance in the table for conditions no better than any that are met.
-fn World.stopping_metres(self, from: Int, to: Int) -> Int {
+// Returns the mildest cell of the table for conditions no better than any that are met.
+fn World.cell(self, from: Int, to: Int) -> (Int, Int, Int) {
   met = @touched(@start(from), @start(to))
   cells
       .filter(cell => met.all(it => it.pace.kmh <= cell.0 and it.slope.permille >= cell.1))
-      .map(cell => cell.2)
-      .min()
+      .min_by(cell => (cell.2, cell.0, -cell.1))
     else panic("the table covers every section")
 }
 
@@ -71,7 +70,7 @@ fn World.warning(self, signal: Int) -> (Int, Int)? {
   for from in reverse 0..signal {
     for to in from + 1..=signal {
       room = (@start(to) - @start(from)) * step_metres
-      if @stopping_metres(from, to) <= room { return (from, to) }
+      if @cell(from, to).2 <= room { return (from, to) }
     }
   }
 
@@ -115,7 +114,8 @@ pub fn World.expected_lines(self) -> List<Text>? {
   var lines = List<Text>()
   for signal, block in last_blocks {
     warning = if warnings[signal] is some((from, to)) {
-      "S{from} S{to} {@stopping_metres(from, to)} m"
+      (kmh, permille, metres) = @cell(from, to)
+      "S{from} S{to} {metres} m ({kmh} km/h, {permille}‰)"
     } else {
       "before the line - -"
     }
