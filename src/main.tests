@@ -1,6 +1,7 @@
 // These tests run the real main on a simulated machine.
 import server/scenarios { CommandResult, run_command, start_command, write_file }
-import ./model { World }
+import ./model
+import ./worlds { DrawnWorld, World }
 
 const example_line: Str = embed "../examples/line.csv"
 const example_train: Str = embed "../examples/train.csv"
@@ -91,17 +92,25 @@ test "a reader that goes away ends the tool with 141" with scenarios {
 
 fn single_spaced(row: Str) -> Text { row.words().list().join(" ") }
 
-test "the report matches a slow model" (world: World) with scenarios {
+fn run_world(world: World) -> CommandResult {
+  write_file("line.csv", world.line_file())
+  write_file("train.csv", world.train_file())
+  run_command("line.csv train.csv {world.options()}")
+}
+
+test "the report matches a slow model" (drawn: DrawnWorld, pick: u8) with scenarios {
   with_example(() => {
-    write_file("line.csv", world.line_file())
-    write_file("train.csv", world.train_file())
-    outcome = run_command("line.csv train.csv {world.options()}")
-    if world.expected_lines() is some(expected) {
-      expect outcome.exit_code == 0
-      expect outcome.stdout.lines()[1..expected.size + 1].map(single_spaced) == expected
-    } else {
-      expect outcome
-        == stopped(1, "the line is too short: no signal is far enough back to warn of a later one")
+    for world in model.with_close_calls(drawn.world(), pick) {
+      outcome = run_world(world)
+      if model.expected_lines(world) is some(expected) {
+        expect outcome.exit_code == 0
+        expect outcome.stdout.lines()[1..expected.size + 1].map(single_spaced) == expected
+      } else {
+        expect outcome == stopped(
+          1,
+          "the line is too short: no signal is far enough back to warn of a later one",
+        )
+      }
     }
   })
 }

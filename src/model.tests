@@ -1,126 +1,131 @@
 // A slow model of the whole command, which shares no code with it. It moves a train along the line
 // a step at a time, and tries each headway until the next train sees no warning.
+import ./worlds { Cell, Section, World, decimal }
 
-const step_metres = 50
+fn start(world: World, signal: Int) -> Int { world.sections[..signal].sum(it => it.length) }
 
-// Each speed takes a whole number of milliseconds for a metre, so the model never rounds.
-pub table Pace | kmh: Int {
-  crawl        | 36
-  slow         | 48
-  medium       | 72
-  brisk        | 90
-  fast         | 144
+// Returns where the leading train's head is when a block becomes free.
+fn freed_at(world: World, block: Int) -> Int {
+  start(world, block + 1) + world.overlap + world.train_length
 }
 
-pub table Slope | permille: Int {
-  steep_fall    | -20
-  fall          | -5
-  level         | 0
-  rise          | 5
-  steep_rise    | 10
-}
-
-pub type Steps = Int where 1 <= it <= 24
-pub type Overlap = Int where 0 <= it <= 6
-pub type Tenths = Int where 0 <= it <= 120
-pub data Section { steps: Steps, slope: Slope, pace: Pace }
-pub type Sections = List<Section> where 1 <= it.size <= 12
-pub data World { sections: Sections, train_steps: Steps, overlap_steps: Overlap, sighting: Tenths }
-
-// Speed, gradient and stopping distance, in the order of a table's cells.
-const cells: List<(Int, Int, Int)> = [
-  (36, -20, 100),
-  (36, 0, 60),
-  (36, 10, 50),
-  (72, -20, 400),
-  (72, 0, 250),
-  (72, 10, 200),
-  (144, -20, 1500),
-  (144, 0, 1000),
-  (144, 10, 850),
-]
-
-fn World.start(self, signal: Int) -> Int { @sections[..signal].sum(section => section.steps) }
-
-fn World.section_at(self, step: Int) -> Section {
-  for index, section in @sections {
-    if step < @start(index + 1) { return section }
+// Returns the sections that the train touches as its head runs between two points.
+fn touched(world: World, from: Int, to: Int) -> List<Section> {
+  var met = List<Section>()
+  for index, section in world.sections {
+    is_left =
+      index + 1 < world.sections.size and start(world, index + 1) <= from - world.train_length
+    if start(world, index) < to and not is_left { met.push(section) }
   }
 
-  @sections[@sections.size - 1]
-}
-
-// Returns the section at each step of track that the train touches as its head runs between two
-// points.
-fn World.touched(self, from: Int, to: Int) -> List<Section> {
-  List.filled_by(to - from + @train_steps, i => @section_at(from - @train_steps + i))
+  met
 }
 
 // Returns the mildest cell of the table for conditions no better than any that are met.
-fn World.cell(self, from: Int, to: Int) -> (Int, Int, Int) {
-  met = @touched(@start(from), @start(to))
-  cells
-      .filter(cell => met.all(it => it.pace.kmh <= cell.0 and it.slope.permille >= cell.1))
-      .min_by(cell => (cell.2, cell.0, -cell.1))
+fn cell_between(world: World, from: Int, to: Int) -> Cell {
+  met = touched(world, start(world, from), start(world, to))
+  world.cells
+      .filter(cell => met.all(it => it.speed <= cell.speed and it.gradient >= cell.gradient))
+      .min_by(cell => (cell.distance, cell.speed, -cell.gradient))
     else panic("the table covers every section")
 }
 
 // Returns the nearest signal from which a train stops at or before `signal`, and where it stops.
-fn World.warning(self, signal: Int) -> (Int, Int)? {
+fn warning(world: World, signal: Int) -> (Int, Int)? {
   for from in reverse 0..signal {
     for to in from + 1..=signal {
-      room = (@start(to) - @start(from)) * step_metres
-      if @cell(from, to).2 <= room { return (from, to) }
+      room = start(world, to) - start(world, from)
+      if cell_between(world, from, to).distance <= room { return (from, to) }
     }
   }
 
   none
 }
 
-// Returns when the head reaches each step, in milliseconds.
-fn World.timetable(self) -> List<Int> {
-  var times: List<Int> = [0]
-  for head in 0..@start(@sections.size) + @overlap_steps + @train_steps {
-    kmh = @touched(head, head + 1).map(it => it.pace.kmh).min() else panic("it's on the track")
-    times.push(times[head] + step_metres * 3600 / kmh)
+data Step { length: Int, speed: Int }
+
+// Returns the run from a signal until a block is free. A step ends as either end of the train
+// passes a signal.
+fn steps(world: World, signal: Int, block: Int) -> List<Step> {
+  from = start(world, signal)
+  to = freed_at(world, block)
+  var marks: List<Int> = [from, to]
+  for index in 0..world.sections.size {
+    marks.extend([start(world, index), start(world, index) + world.train_length])
   }
 
-  times
+  marks.retain(mark => from <= mark <= to)
+  marks.sort()
+  marks.dedup()
+  List.filled_by(marks.size - 1, i => Step {
+    length: marks[i + 1] - marks[i],
+    speed: touched(world, marks[i], marks[i + 1]).map(it => it.speed).min()
+      else panic("it's on the track"),
+  })
+}
+
+// Returns that run's time, with each stretch at one speed rounded up to a millisecond.
+fn milliseconds(world: World, signal: Int, block: Int) -> Int {
+  var total = 0
+  for stretch in steps(world, signal, block).chunks_by(step => step.speed) {
+    total += (stretch.sum(step => step.length) * 3600).ceil_div(stretch[0].speed)
+  }
+
+  total
+}
+
+// Returns the blocks that have to be free for a signal to be clear.
+fn watched(warnings: [(Int, Int)?], signal: Int) -> List<Int> {
+  var blocks = List<Int>()
+  for block in signal..warnings.size {
+    if (warnings[block]?.0 else 0) <= signal { blocks.push(block) }
+  }
+
+  blocks
+}
+
+fn all_warnings(world: World) -> List<(Int, Int)?> {
+  List.filled_by(world.sections.size, signal => warning(world, signal))
+}
+
+// A millisecond seldom shows in a whole number of seconds. So this returns the world, and two like
+// it whose sighting times put a signal's headway just on a second and just over it.
+pub fn with_close_calls(world: World, pick: u8) -> List<World> {
+  signal = Int(pick) % world.sections.size
+  block = watched(all_warnings(world), signal).max() else panic("it watches its own")
+  sighting = (-milliseconds(world, signal, block)).floor_mod(1000)
+  [world, World { ..world, sighting }, World { ..world, sighting: sighting + 1 }]
 }
 
 // Returns the report's table and summary, with one space between words, or none for a refusal.
-pub fn World.expected_lines(self) -> List<Text>? {
-  count = @sections.size
-  warnings = List.filled_by(count, signal => @warning(signal))
-  if warnings.all(warning => warning is none) { return none }
+pub fn expected_lines(world: World) -> List<Text>? {
+  count = world.sections.size
+  warnings = all_warnings(world)
+  if warnings.all(it => it is none) { return none }
 
-  times = @timetable()
-  freed_at = List.filled_by(count, block => @start(block + 1) + @overlap_steps + @train_steps)
   var headways = List<Int>(), last_blocks = List<Int>()
   for signal in 0..count {
-    var watched = List<Int>(), seconds = 0
-    for block in signal..count {
-      if (warnings[block]?.0 else 0) <= signal { watched.push(block) }
-    }
-
-    sighted = times[@start(signal)] - @sighting * 100
-    while watched.any(block => times[freed_at[block]] > sighted + seconds * 1000) { seconds += 1 }
+    blocks = watched(warnings, signal)
+    freed = blocks.map(block => milliseconds(world, signal, block))
+    var seconds = 0
+    while freed.any(time => time > seconds * 1000 - world.sighting) { seconds += 1 }
     headways.push(seconds)
-    last_blocks.push(watched[watched.size - 1])
+    last_blocks.push(blocks[blocks.size - 1])
   }
 
   longest = headways.max() else panic("there's a block")
-  is_provisional = last_blocks.map(block => freed_at[block] > @start(count))
+  is_provisional = last_blocks.map(block => freed_at(world, block) > start(world, count))
   var lines = List<Text>()
   for signal, block in last_blocks {
-    warning = if warnings[signal] is some((from, to)) {
-      (kmh, permille, metres) = @cell(from, to)
-      "S{from} S{to} {metres} m ({kmh} km/h, {permille}‰)"
+    stop = if warnings[signal] is some((from, to)) {
+      cell = cell_between(world, from, to)
+      conditions = "{decimal(cell.speed)} km/h, {decimal(cell.gradient)}‰"
+      "S{from} S{to} {decimal(cell.distance)} m ({conditions})"
     } else {
       "before the line - -"
     }
 
-    run = (freed_at[block] - @start(signal)) * step_metres
+    run = decimal(freed_at(world, block) - start(world, signal))
     notes = match (headways[signal] == longest, is_provisional[signal]) {
       (true, true) => " longest, provisional"
       (true, false) => " longest"
@@ -128,7 +133,7 @@ pub fn World.expected_lines(self) -> List<Text>? {
       (false, false) => ""
     }
 
-    lines.push("S{signal} {warning} S{block} {run} m {headways[signal]} s{notes}")
+    lines.push("S{signal} {stop} S{block} {run} m {headways[signal]} s{notes}")
   }
 
   limiting = headways.find(longest) else panic("it's one of them")
@@ -139,23 +144,4 @@ pub fn World.expected_lines(self) -> List<Text>? {
     "Trains an hour: {3600 / longest}{caveat}",
     "Limiting block: S{last_blocks[limiting]}, which holds signal S{limiting}",
   ]
-}
-
-pub fn World.line_file(self) -> Text {
-  var text = "signal,length_m,gradient_permille,speed_kmh\n"
-  for index, it in @sections {
-    text.add("S{index},{it.steps * step_metres},{it.slope.permille},{it.pace.kmh}\n")
-  }
-
-  text
-}
-
-pub fn World.train_file(self) -> Text {
-  var text = "length_m,{@train_steps * step_metres}\nspeed_kmh,-20,0,10\n"
-  for row in cells.chunks(3) { text.add("{row[0].0},{row[0].2},{row[1].2},{row[2].2}\n") }
-  text
-}
-
-pub fn World.options(self) -> Text {
-  "--sighting {@sighting / 10}.{@sighting % 10} --overlap {@overlap_steps * step_metres}"
 }
