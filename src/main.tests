@@ -100,17 +100,16 @@ fn run_world(world: World) -> CommandResult {
 
 test "the report matches a slow model" (drawn: DrawnWorld, pick: u8) with scenarios {
   with_example(() => {
+    if model.refusal(drawn.world()) is some(message) {
+      expect run_world(drawn.world()) == stopped(1, message)
+      return
+    }
+
     for world in model.with_close_calls(drawn.world(), pick) {
       outcome = run_world(world)
-      if model.expected_lines(world) is some(expected) {
-        expect outcome.exit_code == 0
-        expect outcome.stdout.lines()[1..expected.size + 1].map(single_spaced) == expected
-      } else {
-        expect outcome == stopped(
-          1,
-          "the line is too short: no signal is far enough back to warn of a later one",
-        )
-      }
+      expected = model.expected_lines(world)
+      expect outcome.exit_code == 0
+      expect outcome.stdout.lines()[1..expected.size + 1].map(single_spaced) == expected
     }
   })
 }

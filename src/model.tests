@@ -88,6 +88,27 @@ fn all_warnings(world: World) -> List<(Int, Int)?> {
   List.filled_by(world.sections.size, signal => warning(world, signal))
 }
 
+// Returns the message that refuses the world, if there is one.
+pub fn refusal(world: World) -> Text? {
+  speeds = world.cells.map(it => it.speed).sorted()
+  gradients = world.cells.map(it => it.gradient).sorted()
+  for index, section in world.sections {
+    problem = outside("speed", section.speed, speeds, " km/h")
+      else outside("gradient", section.gradient, gradients, "‰")
+    if problem is some(message) { return "block S{index}: {message}" }
+  }
+
+  if all_warnings(world).any(it => it is not none) { return none }
+  "the line is too short: no signal is far enough back to warn of a later one"
+}
+
+fn outside(what: Str, value: Int, listed: [Int], unit: Str) -> Text? {
+  (lowest, highest) = (listed[0], listed[listed.size - 1])
+  if lowest <= value <= highest { return none }
+  covered = "{decimal(lowest)} to {decimal(highest)}{unit}"
+  "the {what} of {decimal(value)}{unit} is outside the braking table ({covered})"
+}
+
 // A millisecond seldom shows in a whole number of seconds. So this returns the world, and two like
 // it whose sighting times put a signal's headway just on a second and just over it.
 pub fn with_close_calls(world: World, pick: u8) -> List<World> {
@@ -97,12 +118,10 @@ pub fn with_close_calls(world: World, pick: u8) -> List<World> {
   [world, World { ..world, sighting }, World { ..world, sighting: sighting + 1 }]
 }
 
-// Returns the report's table and summary, with one space between words, or none for a refusal.
-pub fn expected_lines(world: World) -> List<Text>? {
+// Returns the report's table and summary, with one space between words.
+pub fn expected_lines(world: World) -> List<Text> {
   count = world.sections.size
   warnings = all_warnings(world)
-  if warnings.all(it => it is none) { return none }
-
   var headways = List<Int>(), last_blocks = List<Int>()
   for signal in 0..count {
     blocks = watched(warnings, signal)

@@ -49,8 +49,24 @@ fn DrawnGap.value(self) -> Int { max(@nudge.apply(@steps * step_metres), 0) }
 pub data DrawnSection { length: DrawnLength, gradient: DrawnGradient, speed: DrawnSpeed }
 pub type DrawnSections = List<DrawnSection> where 1 <= it.size <= 12
 
+// A drawn table would seldom cover the line by chance, so its rows or columns are usually added to.
+pub type Cover = generous | just_enough | one_beyond_each_end | as_drawn
+
+pub type DrawnSpeeds = List<DrawnSpeed> where 1 <= it.size <= 4
+pub type DrawnGradients = List<DrawnGradient> where 1 <= it.size <= 4
+pub type DrawnGaps = List<DrawnGap> where 1 <= it.size <= 8
+
+pub data DrawnTable {
+  speeds: DrawnSpeeds,
+  speed_cover: Cover,
+  gradients: DrawnGradients,
+  gradient_cover: Cover,
+  gaps: DrawnGaps,  // used in turn, for how much longer a cell is than its milder neighbours
+}
+
 pub data DrawnWorld {
   sections: DrawnSections,
+  braking: DrawnTable?,  // none for the usual table
   train_length: DrawnLength,
   overlap: DrawnGap,
   sighting: Milliseconds,
@@ -81,19 +97,71 @@ const usual_cells: List<(Int, Int, Int)> = [
   (144, 10, 850),
 ]
 
+// Returns a table's speeds or gradients in order, given those of the line's sections.
+fn Cover.axis(self, take drawn: List<Int>, used: [Int], widest: (Int, Int)) -> List<Int> {
+  lowest = used.min() else panic("there's a section")
+  highest = used.max() else panic("there's a section")
+  var axis = drawn
+  match self {
+    :generous => axis.extend([widest.0, widest.1])
+    :just_enough => axis.extend([lowest, highest])
+    :one_beyond_each_end => axis.extend([lowest - 1, highest + 1])
+    :as_drawn => {}
+  }
+
+  axis.sort()
+  axis.dedup()
+  axis
+}
+
+fn DrawnTable.cells(self, sections: [Section]) -> List<Cell> {
+  speeds =
+    @speed_cover.axis(@speeds.map(it => it.value()), sections.map(it => it.speed), (0, 200_000))
+  gradients = @gradient_cover.axis(
+    @gradients.map(it => it.value()),
+    sections.map(it => it.gradient),
+    (-50_000, 50_000),
+  )
+
+  var cells = List<Cell>()
+  for speed in speeds {
+    for gradient in reverse gradients {
+      milder = cells.filter(it => it.gradient >= gradient).map(it => it.distance).max() else 0
+      gap = @gaps[cells.size % @gaps.size].value()
+      cells.push(Cell {
+        speed,
+        gradient,
+        distance: if speed == 0 { 0 } else { max(milder + gap, 1) },
+      })
+    }
+  }
+
+  cells.sorted_by(it => (it.speed, it.gradient))
+}
+
 pub fn DrawnWorld.world(self) -> World {
+  var sections = @sections.map(it => Section {
+    length: it.length.value(),
+    gradient: it.gradient.value(),
+    speed: it.speed.value(),
+  })
+
+  var cells =
+    usual_cells.map(it => Cell { speed: it.0 * 1000, gradient: it.1 * 1000, distance: it.2 * 1000 })
+
+  if @braking is some(drawn) {
+    cells = drawn.cells(sections)
+  } else {
+    for edit section in sections {
+      section.gradient = section.gradient.clamp(-20_000, 10_000)
+      section.speed = section.speed.clamp(36_000, 144_000)
+    }
+  }
+
   World {
-    sections: @sections.map(it => Section {
-      length: it.length.value(),
-      gradient: it.gradient.value().clamp(-20_000, 10_000),
-      speed: it.speed.value().clamp(36_000, 144_000),
-    }),
+    sections,
     train_length: @train_length.value(),
-    cells: usual_cells.map(it => Cell {
-      speed: it.0 * 1000,
-      gradient: it.1 * 1000,
-      distance: it.2 * 1000,
-    }),
+    cells,
     overlap: @overlap.value(),
     sighting: @sighting,
   }
