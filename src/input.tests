@@ -89,6 +89,22 @@ test "a train file needs its length, its gradients and a speed" {
   expect train_refusal("length_m,200\nspeed_kmh\n80") == "2: the braking table has no gradients"
 }
 
+test "no number is rounded as it's read" {
+  fine = each("10.0001", "10.0009", "1e-4")
+  cannot_read = "can't read \"{fine}\" as"
+  places = "with at most 3 decimal places"
+  expect line_refusal("{header}A,{fine},0,80") == "2: {cannot_read} a length {places}"
+  expect line_refusal("{header}A,1000,{fine},80") == "2: {cannot_read} a gradient {places}"
+  expect line_refusal("{header}A,1000,0,{fine}") == "2: {cannot_read} a speed {places}"
+  expect train_refusal("length_m,{fine}\nspeed_kmh,0\n80,500")
+    == "1: {cannot_read} a length {places}"
+  expect train_refusal("length_m,200\nspeed_kmh,{fine}\n80,500")
+    == "2: {cannot_read} a gradient {places}"
+  expect train_refusal("{train_top}{fine},600,500") == "3: {cannot_read} a speed {places}"
+  expect train_refusal("{train_top}80,600,{fine}")
+    == "3: {cannot_read} a stopping distance {places}"
+}
+
 test "a table can't have gaps" {
   expect train_refusal("{train_top}80,600,")
     == "3: there has to be one stopping distance for each gradient"

@@ -82,6 +82,16 @@ test "each margin has to be given once, and can't be negative" with scenarios {
   })
 }
 
+test "a margin with more than three decimal places is refused, and not rounded" with scenarios {
+  with_example(() => {
+    fine = each("8.0001", "8.0009", "1e-4")
+    expect run_command("line.csv train.csv --sighting {fine} --overlap 180")
+      == stopped(2, "--sighting has to be a number with at most 3 decimal places (see --help)")
+    expect run_command("line.csv train.csv --sighting 8 --overlap {fine}")
+      == stopped(2, "--overlap has to be a number with at most 3 decimal places (see --help)")
+  })
+}
+
 test "a reader that goes away ends the tool with 141" with scenarios {
   with_example(() => {
     process = start_command(usual)
@@ -110,6 +120,42 @@ test "the report matches a slow model" (drawn: DrawnWorld, pick: u8) with scenar
       expected = model.expected_lines(world)
       expect outcome.exit_code == 0
       expect outcome.stdout.lines()[1..expected.size + 1].map(single_spaced) == expected
+    }
+  })
+}
+
+// Returns the number that comes after a label in the report's summary.
+fn number_after(report: Str, label: Str) -> Int {
+  rest = report.cut_text(label).1 else panic("the report has that label")
+  rest.words().first()?.to_int() else panic("a number follows it")
+}
+
+// Returns the index of the signal that a row's warning starts from, or 0 if that's before the line.
+fn warned_from(row: Str) -> Int {
+  if row.contains("before the line") { return 0 }
+  row.words().get(1)?.strip_prefix("S")?.to_int() else panic("it's a signal")
+}
+
+// This takes the report at its word, and knows nothing of how times are meant to be rounded.
+test "trains that follow as the report allows never sight a warning" (drawn: DrawnWorld, pick: u8)
+    with scenarios {
+  with_example(() => {
+    if model.refusal(drawn.world()) is not none { return }
+
+    for world in model.with_close_calls(drawn.world(), pick) {
+      report = run_world(world).stdout
+      line_headway = number_after(report, "Line headway:")
+      expect number_after(report, "Trains an hour:") * line_headway <= 3600
+
+      rows = report.lines()[1..world.sections.size + 1].map(single_spaced)
+      for signal, row in rows {
+        headway = row.cut_text(" s").0.cut_last(' ').1?.to_int() else panic("it has a headway")
+        expect headway <= line_headway
+        for block in signal..rows.size {
+          if warned_from(rows[block]) > signal { continue }
+          expect model.is_freed_within(world, signal, block, headway * 1000 - world.sighting)
+        }
+      }
     }
   })
 }

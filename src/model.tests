@@ -1,5 +1,6 @@
 // A slow model of the whole command, which shares no code with it. It moves a train along the line
 // a step at a time, and tries each headway until the next train sees no warning.
+import big { Nat }
 import ./worlds { Cell, Section, World, decimal }
 
 fn start(world: World, signal: Int) -> Int { world.sections[..signal].sum(it => it.length) }
@@ -73,6 +74,20 @@ fn milliseconds(world: World, signal: Int, block: Int) -> Int {
 
   total
 }
+
+// Whether that run takes no longer than `limit` milliseconds. Its time is added up as a fraction,
+// so nothing is rounded.
+pub fn is_freed_within(world: World, signal: Int, block: Int, limit: Int) -> Bool {
+  var numerator = Nat.zero(), denominator = nat(1)
+  for step in steps(world, signal, block) {
+    numerator = numerator.mul(nat(step.speed)).add(denominator.mul(nat(step.length * 3600)))
+    denominator = denominator.mul(nat(step.speed))
+  }
+
+  limit >= 0 and numerator.compare(denominator.mul(nat(limit))) <= 0
+}
+
+fn nat(number: Int) -> Nat { Nat.from_u64(u64(number)) }
 
 // Returns the blocks that have to be free for a signal to be clear.
 fn watched(warnings: [(Int, Int)?], signal: Int) -> List<Int> {
