@@ -28,5 +28,15 @@ expect_text err 'the first row has to be'
 expect_exit 2 "$PROGRAM" missing "$examples/train.csv" --sighting 8 --overlap 180
 expect_text err 'no such file or folder'
 
+# A report that's cut short mustn't pass for a whole one. Not every system has /dev/full.
+run_with_full_disk() {
+  "$PROGRAM" "$examples/line.csv" "$examples/train.csv" --sighting 8 --overlap 180 > /dev/full
+}
+
+if [ -c /dev/full ]; then
+  expect_exit 3 run_with_full_disk
+  expect_text err 'the output is incomplete'
+fi
+
 expect_exit 0 "$PROGRAM" --help
 expect_text out usage
