@@ -62,7 +62,6 @@ pub proof fn a_following_train_never_sights_a_warning(traffic: Traffic, now: Int
     } by {
       own = plan.signals[signal]
       prove own.headway <= line_headway
-      prove traffic.gap >= own.headway * traffic.journey.ticks_per_second
       free_when_sighted(traffic, signal, own.waits_for, own.headway, now)
     }
   }
@@ -81,5 +80,6 @@ proof fn free_when_sighted(traffic: Traffic, signal: Int, waits_for: Int, headwa
     if index <= waits_for { traffic.is_free(block, now) }
   }
 
+  // The train only moves forward, so it has left the earlier blocks if it has left the furthest.
   prove traffic.is_free(traffic.line.blocks[waits_for], now)
 }

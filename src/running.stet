@@ -62,11 +62,7 @@ fn next_leg(line: Line, train_length: Length, head: Position, limit: Position) -
   if tail_block < last_block { to = min(to, line.blocks[tail_block].end + train_length) }
 
   var speed = line.blocks[head_block].speed
-  for index in tail_block..head_block {
-    invariant any i in tail_block..head_block + 1 { line.blocks[i].speed == speed }
-
-    speed = min(speed, line.blocks[index].speed)
-  }
+  for index in tail_block..head_block { speed = min(speed, line.blocks[index].speed) }
 
   Leg { from: head, to, speed }
 }

@@ -109,10 +109,6 @@ pub fn find(line: Line, train: Train) -> List<Stop?> {
   // Of the stops that end at the same signal, the one that starts nearest to it is written last.
   var warnings: List<Stop?> = List.filled(line.blocks.size, none)
   for from in 0..line.blocks.size {
-    invariant every warning in warnings {
-      if warning is some(stop) { stop.from < from }
-    }
-
     invariant every other: Stop {
       if other.from < from and other.is_safe(line, train) {
         any to in 0..other.to + 1 { warnings[to] is some(stop) and stop.from >= other.from }

@@ -12,6 +12,8 @@ proof fn keeps_pace(line: Line, train_length: Length, journey: Journey, leg: Leg
 
   if head > leg.from.units {
     keeps_pace(line, train_length, journey, leg, head - 1)
+
+    // The train keeps up with some block that it's in, and the leg is no faster than that block.
     ticks = journey.arrivals[head] - journey.arrivals[head - 1]
     prove ticks * leg.speed.units * 10 <= 36 * journey.ticks_per_second
   }
@@ -26,7 +28,6 @@ proof fn leg_takes_long_enough(line: Line, train_length: Length, journey: Journe
   keeps_pace(line, train_length, journey, leg, leg.to.units)
   distance = leg.to.units - leg.from.units
   rate = journey.ticks_per_second
-  prove distance * 3600 <= leg.milliseconds() * leg.speed.units
   prove distance * 3600 * rate <= leg.milliseconds() * leg.speed.units * rate
 }
 
@@ -54,5 +55,4 @@ proof fn total_is_bounded(run: [Leg]) {
   claim 0 < run.sum(leg => leg.milliseconds()) <= (last.to.units - run[0].from.units) * 3600
 
   if run.size > 1 { total_is_bounded(run[..run.size - 1]) }
-  prove 0 < last.milliseconds() <= (last.to.units - last.from.units) * 3600
 }
