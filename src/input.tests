@@ -20,6 +20,19 @@ test "a line is read exactly" {
   ]
 }
 
+// The longest of these lines is within the limit on the whole.
+type AnyLength = Length where it <= 1_000_000
+data AnyBlock { length: AnyLength, gradient: Gradient, speed: Speed }
+type AnyBlocks = List<AnyBlock> where 1 <= it.size <= 1000
+
+test "any blocks are read back as they were written" (blocks: AnyBlocks) {
+  var text = Text(header)
+  for index, it in blocks { text.add("S{index},{it.length},{it.gradient},{it.speed}\n") }
+  expect read_line(text).blocks
+      .map(it => AnyBlock { length: it.end - it.start, gradient: it.gradient, speed: it.speed })
+    == blocks
+}
+
 test "a spreadsheet's marks and padding are accepted" {
   text = "\u{feff}signal, length_m, gradient_permille, speed_kmh,\r\n,,,,\r\n\r\n\"A,1\", 10 ,0,80,"
   expect read_line(text).blocks
@@ -75,6 +88,24 @@ test "a train is read exactly" {
     144, 3000, 2400, 2000, 1700
     """
   expect read_train(text) == sample_train()
+}
+
+test "every cell of a large table is read" {
+  gradients = List.filled_by(41, column => column * 5 - 100)
+  var text = "length_m,750.125\nspeed_kmh,{gradients.map(it => "{it}.001").join(",")}\n"
+  for speed in 1..=400 {
+    text.add("{speed}.999,{gradients.map(it => "{speed * 30 + 100 - it}.501").join(",")}\n")
+  }
+
+  train = read_train(text)
+  expect train.length == 750.125
+  expect train.braking.gradients.map(it => "{it}") == gradients.map(it => "{it}.001")
+  expect train.braking.rows.size == 400
+  for index, row in train.braking.rows {
+    expect row.speed.units == (index + 1) * 1000 + 999
+    expect row.distances.map(it => it.units)
+      == gradients.map(it => ((index + 1) * 30 + 100 - it) * 1000 + 501)
+  }
 }
 
 test "a train file needs its length, its gradients and a speed" {

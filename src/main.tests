@@ -1,7 +1,7 @@
 // These tests run the real main on a simulated machine.
 import server/scenarios { CommandResult, run_command, start_command, write_file }
 import ./model
-import ./worlds { DrawnWorld, World }
+import ./worlds { AnyWorld, World }
 
 const example_line: Str = embed "../examples/line.csv"
 const example_train: Str = embed "../examples/train.csv"
@@ -108,7 +108,7 @@ fn run_world(world: World) -> CommandResult {
   run_command("line.csv train.csv {world.options()}")
 }
 
-test "the report matches a slow model" (drawn: DrawnWorld, pick: u8) with scenarios {
+test "the report matches a slow model" (drawn: AnyWorld, pick: u8) with scenarios {
   with_example(() => {
     if model.refusal(drawn.world()) is some(message) {
       expect run_world(drawn.world()) == stopped(1, message)
@@ -137,7 +137,7 @@ fn warned_from(row: Str) -> Int {
 }
 
 // This takes the report at its word, and knows nothing of how times are meant to be rounded.
-test "trains that follow as the report allows never sight a warning" (drawn: DrawnWorld, pick: u8)
+test "trains that follow as the report allows never sight a warning" (drawn: AnyWorld, pick: u8)
     with scenarios {
   with_example(() => {
     if model.refusal(drawn.world()) is not none { return }

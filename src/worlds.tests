@@ -1,5 +1,6 @@
 // Generated input for the whole command. Each quantity is a round number, so that ties are common,
 // which may then be moved by a thousandth or by any odd amount.
+import random { Rng }
 
 pub type Offset = Int where -25_000 <= it <= 25_000
 pub type Nudge = exact | just_under | just_over | odd(Offset)
@@ -139,7 +140,7 @@ fn DrawnTable.cells(self, sections: [Section]) -> List<Cell> {
   cells.sorted_by(it => (it.speed, it.gradient))
 }
 
-pub fn DrawnWorld.world(self) -> World {
+fn DrawnWorld.world(self) -> World {
   var sections = @sections.map(it => Section {
     length: it.length.value(),
     gradient: it.gradient.value(),
@@ -165,6 +166,66 @@ pub fn DrawnWorld.world(self) -> World {
     overlap: @overlap.value(),
     sighting: @sighting,
   }
+}
+
+// Stet's own draws lean toward short lists and repeated values, and almost never make a large
+// table. A seed gives a world whose every part is drawn evenly.
+pub type AnyWorld = drawn(DrawnWorld) | seeded(u64)
+
+pub fn AnyWorld.world(self) -> World {
+  match self {
+    :drawn(drawn) => drawn.world()
+    :seeded(seed) => even_world(seed).world()
+  }
+}
+
+fn even_world(seed: u64) -> DrawnWorld {
+  var rng = random.new(seed)
+  section_count = 1 + rng.below(12)
+  speed_count = 1 + rng.below(4)
+  gradient_count = 1 + rng.below(4)
+  sections = List.filled_by(section_count, _ => DrawnSection {
+    length: even_length(edit rng),
+    gradient: even_gradient(edit rng),
+    speed: even_speed(edit rng),
+  })
+
+  braking = DrawnTable {
+    speeds: List.filled_by(speed_count, _ => even_speed(edit rng)),
+    speed_cover: Cover.all[rng.below(Cover.all.size)],
+    gradients: List.filled_by(gradient_count, _ => even_gradient(edit rng)),
+    gradient_cover: Cover.all[rng.below(Cover.all.size)],
+    gaps: List.filled_by(8, _ => even_gap(edit rng)),
+  }
+
+  train_length = even_length(edit rng)
+  overlap = even_gap(edit rng)
+  DrawnWorld { sections, braking, train_length, overlap, sighting: rng.below(12_001) }
+}
+
+fn even_nudge(edit rng: Rng) -> Nudge {
+  match rng.below(4) {
+    0 => :exact
+    1 => :just_under
+    2 => :just_over
+    else => :odd(rng.below(50_001) - 25_000)
+  }
+}
+
+fn even_speed(edit rng: Rng) -> DrawnSpeed {
+  DrawnSpeed { pace: Pace.all[rng.below(Pace.all.size)], nudge: even_nudge(edit rng) }
+}
+
+fn even_gradient(edit rng: Rng) -> DrawnGradient {
+  DrawnGradient { slope: Slope.all[rng.below(Slope.all.size)], nudge: even_nudge(edit rng) }
+}
+
+fn even_length(edit rng: Rng) -> DrawnLength {
+  DrawnLength { steps: 1 + rng.below(24), nudge: even_nudge(edit rng) }
+}
+
+fn even_gap(edit rng: Rng) -> DrawnGap {
+  DrawnGap { steps: rng.below(7), nudge: even_nudge(edit rng) }
 }
 
 // Writes a count of thousandths as a decimal, with no more places than it needs.
