@@ -73,19 +73,42 @@ a higher speed.
   So start the file a little before the part that matters, and end it a few blocks after.
 
 ## What's proved, and what's tested
-Proved, for every line and train once they've been read:
+**Proved,** for every line and train once they've been read:
+- **A following train never sights a warning.** If it makes the same journey as the leading train, at
+  the line's headway or later, each signal is clear for the whole of the sighting time. A signal is
+  clear only once the leading train's tail has cleared the overlap past its block, and past every
+  block that it warns of. src/following.stet states this, with no rounding in the trains' times.
 - Each warning leaves room for an entry of the braking table whose speed and gradient are at least as
-  bad as in every block that the train touches until it has stopped.
+  bad as in every block that the train touches until it has stopped. No nearer signal leaves such
+  room, and a warning is "before the line" only if no signal of the line does.
 - A higher speed or a steeper fall never looks up a shorter distance.
-- No headway is given if a block is outside the braking table.
-- A signal waits for every block whose warning starts at or before it, and for the tail to clear the
-  overlap.
-- A run is divided into parts with no gaps. No part is faster than a block that the train touches
-  during it, and each part's time is rounded up. Adding up those times is only tested.
-- A signal's headway is at least the sighting time plus the running time, and the line's is at least
-  every signal's. A headway is never turned into more trains than fit in an hour.
+- A line is given headways if, and only if, every block is within the braking table and some signal
+  has room for a warning.
+- A running time is never shorter than the exact time of the whole run. It's the sum of the stretches
+  at one speed, each at the full speed that the method allows, and rounded up to a millisecond.
+- A signal waits for the furthest block that holds it. Its headway is the sighting time plus the
+  running time, rounded up to a second, and it's provisional just if the run passes the line's end.
+  The line's headway is the longest, and the first signal that has it is the limiting one.
+- A headway is never turned into more trains than fit in an hour.
+- Working out the headways always ends, with no overflow or other panic.
+- A report is made from the line and the train that were read, and the margins that were given. It's
+  printed whole if the run succeeds, and none of it is printed if they're refused.
 
-Only tested: reading the files, printing the report, marking headways as provisional, refusing a line
-as too short, and that the warning is the nearest one and a headway is no longer than the method
-needs. The tests compare the report on generated lines with a slow model that moves a train step by
-step, and run a line of a million blocks. Overflow and indexes are checked at run time.
+**Where the proofs stop.** They take the method's view of a train: it's never slower than the slowest
+block that it's in, so time lost accelerating, slowing or standing isn't covered. They know of no
+signals but those in the file, and take the track beyond the ends to be like the end blocks. They
+trust the braking table's figures.
+
+**Only tested:**
+- Reading the options and the files' cells. Adding a block to the line or a row to the table is
+  proved to keep it as it's given.
+- The report's text: that the right results are put in its rows and summary, and the reason that's
+  given for a refusal.
+- That "Stops by" is the first signal that will do, and the entry shown is the mildest that will.
+- The exit codes, and a line of a million blocks.
+
+The tests run the whole command on generated files, with drawn braking tables, numbers to a
+thousandth, and sighting times that put a headway within a millisecond of a whole second. They compare
+every cell of the report with a slow model's, and check the printed headways against exact fractions.
+
+**Checked at run time:** overflow and indexes, in reading the files and wording the report.
