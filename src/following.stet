@@ -52,6 +52,7 @@ pub proof fn a_following_train_never_sights_a_warning(traffic: Traffic, now: Int
     }
   }
 
+  // The proof takes each signal in turn. Its own headway is enough, and the line's is no shorter.
   if headways.plan(traffic.line, traffic.train, traffic.margins) returns plan {
     line_headway = plan.signals[plan.limiting].headway
     prove every signal, block in traffic.line.blocks {

@@ -1,7 +1,7 @@
 // Describes how a train moves, for the claims about running times and headways. None of this is
 // built, and it shares nothing with the code that times a run.
 import ./line { Line }
-import ./units { Length }
+import ./units { Length, Metres, Speed }
 
 // `arrivals[n]` is when the train's head is n millimetres past the line's first signal. Times are
 // in ticks, and a tick can be as short as it takes for none of them to be rounded.
@@ -37,4 +37,17 @@ pub spec fn Journey.keeps_up(self, line: Line, train_length: Length) -> Bool {
 pub spec fn Journey.runs_within(self, from: Int, to: Int, milliseconds: Int) -> Bool {
   0 <= from <= to < @arrivals.size
     and (@arrivals[to] - @arrivals[from]) * 1000 <= milliseconds * @ticks_per_second
+}
+
+// The claims about journeys would say nothing if no train could keep up. This shows that one does
+// at just the line's speed, as far as any run can go, on a line of one speed.
+pub proof fn a_train_at_the_line_speed_keeps_up(line: Line, train_length: Length, speed: Speed) {
+  require not line.blocks.is_empty(), every block in line.blocks { block.speed == speed }
+
+  spec arrivals = range_list(0, 3_000_000_000_001).map(head => head * 36)
+  claim Journey { ticks_per_second: speed.units * 10, arrivals }.keeps_up(line, train_length)
+
+  prove every head in 0..arrivals.size {
+    is_in_block(line, train_length, head, line.block_at(Metres.units(head)))
+  }
 }
