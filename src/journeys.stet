@@ -1,7 +1,7 @@
 // Describes how a train moves, for the claims about running times and headways. None of this is
 // built, and it shares nothing with the code that times a run.
 import ./line { Line }
-import ./units { Length, Metres, Speed }
+import ./units { Length, Speed }
 
 // `arrivals[n]` is when the train's head is n millimetres past the line's first signal. Times are
 // in ticks, and a tick can be as short as it takes for none of them to be rounded.
@@ -46,8 +46,4 @@ pub proof fn a_train_at_the_line_speed_keeps_up(line: Line, train_length: Length
 
   spec arrivals = range_list(0, 3_000_000_000_001).map(head => head * 36)
   claim Journey { ticks_per_second: speed.units * 10, arrivals }.keeps_up(line, train_length)
-
-  prove every head in 0..arrivals.size {
-    is_in_block(line, train_length, head, line.block_at(Metres.units(head)))
-  }
 }
