@@ -39,6 +39,17 @@ test "a spreadsheet's marks and padding are accepted" {
     == [Block { signal: "A,1", start: 0, end: 10, gradient: 0, speed: 80 }]
 }
 
+test "a space of any kind around a cell is ignored" {
+  space = each("\u{a0}", "\u{202f}", "\u{3000}")  // no-break, narrow no-break and full-width
+  expect line_refusal("{header}A,1000,0,80\nA{space},1000,0,80") == "3: signal A is listed twice"
+  expect line_refusal("{header}{space},1000,0,80")
+    == "2: a signal needs a name, with no control characters"
+  expect read_line("{header}{space}A,{space}10{space},0,80").blocks
+    == [Block { signal: "A", start: 0, end: 10, gradient: 0, speed: 80 }]
+  expect read_train("length_m{space},200\nspeed_kmh,0\n80,500{space}")
+    == read_train("length_m,200\nspeed_kmh,0\n80,500")
+}
+
 test "a line file needs its header and a block" {
   expect line_refusal("") == "0: the file is empty"
   expect line_refusal(header) == "0: there are no blocks"
