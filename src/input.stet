@@ -1,5 +1,6 @@
 // Reads the line and the train from their CSV files. README.md describes the layouts.
 import csv
+import unicode
 import ./braking { Table }
 import ./line { Line }
 import ./train { Train }
@@ -25,7 +26,7 @@ fn read_rows(text: Str) -> List<Row> {
     if not has_row { return rows }
 
     last = reader.row.find_last_where(cell => not cell.is_blank()) else continue
-    cells = reader.row[..last + 1].map(cell => Text(cell.trim()))
+    cells = reader.row[..last + 1].map(cell => Text(unicode.trim(cell)))
     rows.push(Row { line_number: reader.line, cells })
   }
 }
