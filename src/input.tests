@@ -74,6 +74,17 @@ test "a signal needs a printable name of its own" {
   expect line_refusal("{header}A,1000,0,80\nA,1000,0,80") == "3: signal A is listed twice"
 }
 
+test "a name that's only typed differently is a repeat" {
+  again = each("Zu\u{308}rich 1", "Zürich\u{a0}1", "Zürich 1\u{200b}", "\u{feff}Zürich 1")
+  expect line_refusal("{header}Zürich 1,1000,0,80\n{again},1000,0,80")
+    == "3: signal {again} is listed twice"
+}
+
+test "a name that can't be seen is refused" {
+  expect line_refusal("{header}{each("\u{200b}", "\u{ad}")},1000,0,80")
+    == "2: a signal needs a name, with no control characters"
+}
+
 test "a block's numbers have to be in range" {
   bad = each("0", "-1", "1000000000.001")
   expect line_refusal("{header}A,{bad},0,80")
