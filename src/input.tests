@@ -1,3 +1,4 @@
+import random { Rng }
 import ./line { Block }
 import ./samples { sample_train }
 
@@ -83,6 +84,59 @@ test "a name that's only typed differently is a repeat" {
 test "a name that can't be seen is refused" {
   expect line_refusal("{header}{each("\u{200b}", "\u{ad}")},1000,0,80")
     == "2: a signal needs a name, with no control characters"
+}
+
+// Each letter looks unlike the others, and some can be stored in two ways.
+table Letter | usual: Str | other: Str {
+  capital_u  | "U"        | "U"
+  small_u    | "u"        | "u"
+  u_umlaut   | "ü"        | "u\u{308}"
+  a_ring     | "Å"        | "\u{212b}"
+  hangul     | "한"       | "\u{1112}\u{1161}\u{11ab}"
+  two        | "2"        | "2"
+  squared    | "²"        | "²"
+}
+
+type Word = List<Letter> where 1 <= it.size <= 3
+type Name = List<Word> where it.size <= 3
+
+const spaces: List<Text> = [" ", "  ", "\u{a0}", "\u{202f}", "\u{3000}", " \u{200b} "]
+const unseen: List<Text> = ["", "", "", "\u{ad}", "\u{200b}", "\u{200d}", "\u{2060}", "\u{feff}"]
+
+// Returns one of the many texts that read as that name.
+fn typed(name: Name, edit rng: Rng) -> Text {
+  var text = unseen[rng.below(unseen.size)]
+  for index, word in name {
+    if index > 0 { text.add(spaces[rng.below(spaces.size)]) }
+    for letter in word {
+      text.add(if rng.below(2) == 0 { letter.usual } else { letter.other })
+      text.add(unseen[rng.below(unseen.size)])
+    }
+  }
+
+  text
+}
+
+test "names are kept as typed, unless one reads as nothing or as another" (
+  name: Name,
+  other: Name,
+  seed: u64,
+) {
+  var rng = random.new(seed)
+  for next in [name, other] {
+    first = typed(name, edit rng)
+    second = typed(next, edit rng)
+    text = "{header}{first},1000,0,80\nbetween,1000,0,80\n{second},1000,0,80"
+    if name.is_empty() {
+      expect line_refusal(text) == "2: a signal needs a name, with no control characters"
+    } else if next.is_empty() {
+      expect line_refusal(text) == "4: a signal needs a name, with no control characters"
+    } else if next == name {
+      expect line_refusal(text) == "4: signal {second} is listed twice"
+    } else {
+      expect read_line(text).blocks.map(it => it.signal) == [first, "between", second]
+    }
+  }
 }
 
 test "a block's numbers have to be in range" {
