@@ -33,7 +33,8 @@
 - Lengths, distances, the whole line, a block's speed and the sighting time can be at most a billion
   of their units. That only keeps the arithmetic exact. The sighting time and the overlap may be 0.
 - A stopping distance of 0 is refused unless its speed is 0.
-- A signal's name can't be empty, be repeated or have control characters.
-- Blank rows, spaces around a cell and empty cells at the end of a row are ignored. Headers have to
-  match exactly, so that other units or a swapped column can't slip through.
+- A signal's name can't be empty, be repeated or have control characters. Names are compared as they
+  read: case counts, but invisible characters, and how a space or an accent was typed, don't.
+- Blank rows, spaces of any kind around a cell and empty cells at the end of a row are ignored.
+  Headers have to match exactly, so that other units or a swapped column can't slip through.
 - Only the first mistake is reported, and then no results are printed.

@@ -41,6 +41,17 @@ fn Row.length(self, column: Size) -> Length {
     else fail @mistake("a length has to be above 0, and at most a billion metres")
 }
 
+// Returns a name as it reads, however its accents and spaces were typed. Unlike unicode.name_key,
+// this drops invisible characters and keeps case, since S1a and S1A can be two signals.
+fn visible_name(name: Str) -> Text {
+  var visible = ""
+  for c in name.chars {
+    if not unicode.is_default_ignorable(c) { visible.push_char(c) }
+  }
+
+  unicode.nfc(unicode.words(visible).join(" "))
+}
+
 const line_header = "signal,length_m,gradient_permille,speed_kmh"
 
 pub fn read_line(text: Str) -> Line {
@@ -50,17 +61,18 @@ pub fn read_line(text: Str) -> Line {
     fail header.mistake("the first row has to be {line_header}")
   }
 
-  var line = Line.new(), signals = Set<Text>()
+  var line = Line.new(), names = Set<Text>()
   for row in rows[1..] {
     if row.cells.size != 4 { fail row.mistake("a block needs 4 cells: {line_header}") }
 
     signal = row.cells[0]
-    if signal.is_empty() or signal.chars.any(c => c.is_unsafe_to_print()) {
+    name = visible_name(signal)
+    if name.is_empty() or signal.chars.any(c => c.is_unsafe_to_print()) {
       fail row.mistake("a signal needs a name, with no control characters")
     }
 
-    if signals.has(signal) { fail row.mistake("signal {signal} is listed twice") }
-    signals.add(signal)
+    if names.has(name) { fail row.mistake("signal {signal} is listed twice") }
+    names.add(name)
 
     length = row.length(1)
     gradient = row.number<Gradient>(2, "a gradient")
