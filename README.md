@@ -38,7 +38,7 @@ Both are CSV. Numbers are read exactly, and may have three decimal places. Gradi
 per kilometre (‰), in the direction of travel, so **downhill is negative**: a fall of 1 in 100 is -10.
 
 **The line** has a row for each block, in the order of travel. A block is named after the signal at
-its start. If its gradient varies, give the steepest fall.
+its start. If its gradient varies, give the steepest fall, and if its speed varies, the highest.
 
     signal,length_m,gradient_permille,speed_kmh
     S1,1200,0,120
@@ -67,17 +67,20 @@ a higher speed.
   from the signal to that point, plus the sighting time, rounded up to a second. Trains an hour are
   rounded down.
 - **Running time.** Both trains keep to the lowest speed of the blocks that they're in, head to tail.
-  **Time spent accelerating, slowing or standing isn't counted,** so enter the speeds that trains
-  really keep.
+  **Time spent accelerating, slowing or standing isn't counted,** so add it to the headway of each
+  signal whose run includes it. **Don't enter a lower or an average speed to allow for it.** The same
+  speed gives the stopping distance, so the warning could then start too late.
 - **The ends.** The track beyond each end is taken to be free, with the end block's speed and gradient.
-  So start the file a little before the part that matters, and end it a few blocks after.
+  So start the file a little before the part that matters, and end it a few blocks after. Only the
+  far end is marked as provisional. Within a train's length of the first signal, a headway or a warning
+  also depends on the track before the line, and isn't marked.
 
 ## What's proved, and what's tested
 **Proved,** for every line and train once they've been read:
-- **A following train never sights a warning.** If it makes the same journey as the leading train, at
-  the line's headway or later, each signal is clear for the whole of the sighting time. A signal is
-  clear only once the leading train's tail has cleared the overlap past its block, and past every
-  block that it warns of. src/following.stet states this, with no rounding in the trains' times.
+- **A following train never sights a warning,** if both trains make the same journey at the line's
+  speeds. At the line's headway or later, each signal is clear for the whole of the sighting time. A
+  signal is clear only once the leading train's tail has cleared the overlap past its block, and past
+  every block that it warns of. src/following.stet states this, with no rounding in the trains' times.
 - Each warning leaves room for an entry of the braking table whose speed and gradient are at least as
   bad as in every block that the train touches until it has stopped. No nearer signal leaves such
   room, and a warning is "before the line" only if no signal of the line does.
@@ -94,18 +97,19 @@ a higher speed.
 - A report is made from the line and the train that were read, and the margins that were given. It's
   printed whole if the run succeeds, and none of it is printed if they're refused.
 
-**Where the proofs stop.** They take the method's view of a train: it's never slower than the slowest
-block that it's in, so time lost accelerating, slowing or standing isn't covered. They know of no
-signals but those in the file, and take the track beyond the ends to be like the end blocks. They
-trust the braking table's figures.
+**Where the proofs stop.** A headway is enough only if trains are never slower than the speeds entered,
+so time lost accelerating, slowing or standing isn't covered. A warning is enough only if they're never
+faster. The proofs know of no signals but those in the file, and take the track beyond the ends to be
+like the end blocks. They trust the braking table's figures.
 
 **Only tested:**
-- Reading the options and the files' cells. Adding a block to the line or a row to the table is
-  proved to keep it as it's given.
+- Reading the options and the files' cells, and refusing a repeated signal. Adding a block to the
+  line or a row to the table is proved to keep it as it's given.
 - The report's text: that the right results are put in its rows and summary, and the reason that's
   given for a refusal.
 - That "Stops by" is the first signal that will do, and the entry shown is the mildest that will.
-- The exit codes, and a line of a million blocks.
+- That adding blocks to the end of the line changes only the provisional headways.
+- The exit codes, and a line of a million blocks of a kilometre each.
 
 The tests run the whole command on generated files, with drawn braking tables, numbers to a
 thousandth, and sighting times that put a headway within a millisecond of a whole second. They compare
