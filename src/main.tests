@@ -41,6 +41,22 @@ test "the line's headway is provisional if the limiting signal's is" with scenar
   })
 }
 
+const closing_note = """
+  A provisional figure depends on the track before the first block or after the last.
+  A headway may really be longer, and then so may the line's. A warning may have to start
+  further back. Add the neighbouring blocks to settle it.
+
+  Headways hold only for trains that keep to the speeds entered. Time lost slowing,
+  standing or accelerating isn't counted.
+  """
+
+test "the report says that time lost in slowing isn't counted" with scenarios {
+  with_example(() => {
+    report = run_blocks("A,1800,0,160\nB,1800,0,160\nC,500,0,40").stdout
+    expect report.cut_text("which holds signal B\n").1 == "\n{closing_note}\n"
+  })
+}
+
 test "a line that can't be worked out is refused, and nothing is printed" with scenarios {
   with_example(() => {
     expect run_blocks("A,1000,0,80\nB,1000,0,160.5") == stopped(
