@@ -41,19 +41,10 @@ test "the line's headway is provisional if the limiting signal's is" with scenar
   })
 }
 
-const closing_note = """
-  A provisional figure depends on the track before the first block or after the last.
-  A headway may really be longer, and then so may the line's. A warning may have to start
-  further back. Add the neighbouring blocks to settle it.
-
-  Headways hold only for trains that keep to the speeds entered. Time lost slowing,
-  standing or accelerating isn't counted.
-  """
-
 test "the report says that time lost in slowing isn't counted" with scenarios {
   with_example(() => {
     report = run_blocks("A,1800,0,160\nB,1800,0,160\nC,500,0,40").stdout
-    expect report.cut_text("which holds signal B\n").1 == "\n{closing_note}\n"
+    expect report.cut_text("which holds signal B\n").1 == "\n{model.closing_note}\n"
   })
 }
 
@@ -133,9 +124,8 @@ test "the report matches a slow model" (drawn: AnyWorld, pick: u8) with scenario
 
     for world in model.with_close_calls(drawn.world(), pick) {
       outcome = run_world(world)
-      expected = model.expected_lines(world)
       expect outcome.exit_code == 0
-      expect outcome.stdout.lines()[1..expected.size + 1].map(single_spaced) == expected
+      expect outcome.stdout.lines()[1..].map(single_spaced) == model.expected_lines(world)
     }
   })
 }

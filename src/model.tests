@@ -133,7 +133,16 @@ pub fn with_close_calls(world: World, pick: u8) -> List<World> {
   [world, World { ..world, sighting }, World { ..world, sighting: sighting + 1 }]
 }
 
-// Returns the report's table and summary, with one space between words.
+pub const closing_note = """
+  A provisional figure depends on the track before the first block or after the last.
+  A headway may really be longer, and then so may the line's. A warning may have to start
+  further back. Add the neighbouring blocks to settle it.
+
+  Headways hold only for trains that keep to the speeds entered. Time lost slowing,
+  standing or accelerating isn't counted.
+  """
+
+// Returns all of the report after its headings, with one space between words.
 pub fn expected_lines(world: World) -> List<Text> {
   count = world.sections.size
   warnings = all_warnings(world)
@@ -172,10 +181,13 @@ pub fn expected_lines(world: World) -> List<Text> {
 
   limiting = headways.find(longest) else panic("it's one of them")
   caveat = if is_provisional[limiting] { " (provisional)" } else { "" }
-  lines + [
-    "",
-    "Line headway: {longest} s{caveat}",
-    "Trains an hour: {3600 / longest}{caveat}",
-    "Limiting block: S{last_blocks[limiting]}, which holds signal S{limiting}",
-  ]
+  lines
+    + [
+      "",
+      "Line headway: {longest} s{caveat}",
+      "Trains an hour: {3600 / longest}{caveat}",
+      "Limiting block: S{last_blocks[limiting]}, which holds signal S{limiting}",
+      "",
+    ]
+    + closing_note.lines().map(it => Text(it))
 }
