@@ -36,3 +36,5 @@
 - Blank rows, spaces of any kind around a cell and empty cells at the end of a row are ignored.
   Headers have to match exactly, so that other units or a swapped column can't slip through.
 - Only the first mistake is reported, and then no results are printed.
+- Every report ends with the same note, which says what a provisional figure is, and that time lost
+  slowing, standing or accelerating isn't counted.

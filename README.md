@@ -21,8 +21,12 @@ The sighting time is in seconds and the overlap in metres. Both are required. Th
     Trains an hour: 30
     Limiting block: S7, which holds signal S3
 
-    A provisional headway depends on the track after the last block. It may really be longer,
-    and then so may the line's. Add the next blocks to settle it.
+    A provisional figure depends on the track before the first block or after the last.
+    A headway may really be longer, and then so may the line's. A warning may have to start
+    further back. Add the neighbouring blocks to settle it.
+
+    Headways hold only for trains that keep to the speeds entered. Time lost slowing,
+    standing or accelerating isn't counted.
 
 Each row says two things. The first columns are about stopping a train when this signal is at
 danger: where the warning has to start, the signal by which a train that brakes there is standing,

@@ -45,9 +45,13 @@ fn summary(line: Line, plan: Plan) -> Text {
     """
 }
 
-const provisional_note = """
-  A provisional headway depends on the track after the last block. It may really be longer,
-  and then so may the line's. Add the next blocks to settle it.
+const closing_note = """
+  A provisional figure depends on the track before the first block or after the last.
+  A headway may really be longer, and then so may the line's. A warning may have to start
+  further back. Add the neighbouring blocks to settle it.
+
+  Headways hold only for trains that keep to the speeds entered. Time lost slowing,
+  standing or accelerating isn't counted.
   """
 
 pub fn text(line: Line, plan: Plan) -> Text {
@@ -57,7 +61,7 @@ pub fn text(line: Line, plan: Plan) -> Text {
   for index in 0..plan.signals.size { rows.push(signal_row(line, plan, index)) }
 
   signals = unicode.format_table(rows, [:left, :left, :left, :left, :left, :right, :right])
-  "{signals}\n{summary(line, plan)}\n\n{provisional_note}\n"
+  "{signals}\n{summary(line, plan)}\n\n{closing_note}\n"
 }
 
 pub fn outside_table(problem: OutsideTable, braking_table: Table) -> Text {

@@ -3,7 +3,7 @@
 set -eu
 
 expect_line() {
-  grep -qxF -- "$1" out || { echo "expected '$1', but got: $(tail -n 6 out)"; exit 1; }
+  grep -qxF -- "$1" out || { echo "expected '$1', but got: $(tail -n 10 out)"; exit 1; }
 }
 
 header=signal,length_m,gradient_permille,speed_kmh
