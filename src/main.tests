@@ -267,3 +267,42 @@ test "trains that follow as the report allows never sight a warning" (drawn: Any
     }
   })
 }
+
+// `warned_from` is the number of the signal where the warning starts, if it's within the line.
+data Figures { headway: Text, is_headway_marked: Bool, warned_from: Int?, is_warning_marked: Bool }
+
+// Returns what the report says of each signal, or nothing if the line is refused.
+fn figures(world: World) -> List<Figures> {
+  report = run_world(world).stdout
+  report.lines().filter(row => row.contains(" m ")).map(row => {
+    cells = row.split_text("  ").map(cell => cell.trim()).filter(cell => not cell.is_empty())
+    Figures {
+      headway: cells[6],
+      is_headway_marked: row.ends_with("provisional"),
+      warned_from: cells[1].cut(' ').0.strip_prefix("S")?.to_int(),
+      is_warning_marked: cells[1].ends_with("(provisional)"),
+    }
+  })
+}
+
+// This too takes the report at its word, and knows nothing of which figures are meant to be marked.
+test "more blocks at either end change only what's marked as provisional" (drawn: AnyWorld)
+    with scenarios {
+  with_example(() => {
+    world = drawn.world()
+    if model.refusal(world) is not none { return }
+
+    whole = figures(world)
+    expect whole.size == world.sections.size
+    for end in 1..=world.sections.size {
+      for first in 0..end {
+        for index, part in figures(World { ..world, sections: world.sections[first..end] }) {
+          if not part.is_headway_marked { expect whole[first + index].headway == part.headway }
+          if part.warned_from is some(from) and not part.is_warning_marked {
+            expect whole[first + index].warned_from == first + from
+          }
+        }
+      }
+    }
+  })
+}
