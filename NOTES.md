@@ -1,5 +1,11 @@
 # Notes
 
+## Open question for the owner
+- **Does rule 7 cover the line's headway?** It's taken to cover only the signals'. The line's figures
+  are marked just if the limiting signal's headway is, as asked, but another signal's can overtake it.
+  The example's unmarked 120 s becomes 169 s if a kilometre at 40 km/h comes next, and only the report's
+  closing note warns of that. To cover them, the line's figures would have to be marked in every report.
+
 ## Rules that must always hold
 1. A warning starts far enough back for the train to stop, at the highest speed and on the steepest
    fall that any part of the train meets on the way.
@@ -8,6 +14,8 @@
 4. A block counts as free only once the leading train's tail has cleared the overlap past its end.
 5. A train that follows at the line's headway never sights a warning signal.
 6. Nothing is rounded toward a shorter distance, a shorter time or more trains an hour.
+7. Adding blocks at either end of a line changes no signal's headway, and moves no warning from the
+   signal named for it, unless that figure was marked provisional.
 
 ## Other rules
 - A block has one speed, its highest, which is used both for braking and for timing.
@@ -24,7 +32,8 @@
   would leave the braking out.
 - A block whose warning starts before the line holds every signal up to it. Signals before the first
   aren't rated.
-- Provisional headways count toward the line's. The line's is marked too if the limiting signal's is.
+- Provisional headways count toward the line's. One that both ends affect is marked once.
+- A warning that starts "before the line" is never marked.
 - The running time is rounded up to a millisecond for each stretch at one speed.
 - A number with more than three decimal places is refused rather than rounded, since a longer block is
   safer for timing and a shorter one for braking.

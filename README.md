@@ -8,14 +8,14 @@ toward safety. It prints each signal's headway, and the block that limits the li
 
 The sighting time is in seconds and the overlap in metres. Both are required. That prints:
 
-    Signal  Warning from     Stops by  Stopping distance        Waits for     Run  Headway
-    S1      before the line  -         -                        S3         2680 m     89 s
-    S3      S1               S3        1020 m (120 km/h, 0‰)    S7         3530 m    120 s  longest
-    S5      S3               S5        1020 m (120 km/h, 0‰)    S9         3230 m    120 s  longest
-    S7      S3               S5        1020 m (120 km/h, 0‰)    S11        3180 m    119 s
-    S9      S5               S9        1380 m (120 km/h, -20‰)  S11        2280 m     92 s
-    S11     S7               S11       1380 m (120 km/h, -20‰)  S13        2680 m     92 s  provisional
-    S13     S11              S13       1020 m (120 km/h, 0‰)    S13        1580 m     56 s  provisional
+    Signal  Warning from      Stops by  Stopping distance        Waits for     Run  Headway
+    S1      before the line   -         -                        S3         2680 m     89 s  provisional
+    S3      S1 (provisional)  S3        1020 m (120 km/h, 0‰)    S7         3530 m    120 s  longest
+    S5      S3                S5        1020 m (120 km/h, 0‰)    S9         3230 m    120 s  longest
+    S7      S3                S5        1020 m (120 km/h, 0‰)    S11        3180 m    119 s
+    S9      S5                S9        1380 m (120 km/h, -20‰)  S11        2280 m     92 s
+    S11     S7                S11       1380 m (120 km/h, -20‰)  S13        2680 m     92 s  provisional
+    S13     S11               S13       1020 m (120 km/h, 0‰)    S13        1580 m     56 s  provisional
 
     Line headway: 120 s
     Trains an hour: 30
@@ -75,9 +75,11 @@ a higher speed.
   signal whose run includes it. **Don't enter a lower or an average speed to allow for it.** The same
   speed gives the stopping distance, so the warning could then start too late.
 - **The ends.** The track beyond each end is taken to be free, with the end block's speed and gradient.
-  So start the file a little before the part that matters, and end it a few blocks after. Only the
-  far end is marked as provisional. Within a train's length of the first signal, a headway or a warning
-  also depends on the track before the line, and isn't marked.
+  So start the file a little before the part that matters, and end it a few blocks after. A signal is
+  *near the start* if it's less than a train's length past the first. Its headway is marked as
+  provisional, and so is a warning that starts at it. A headway is also marked if its run passes the
+  line's end. The line's figures are marked just if the limiting signal's headway is, so **even an
+  unmarked line headway can grow** when blocks are added.
 
 ## What's proved, and what's tested
 **Proved,** for every line and train once they've been read:
@@ -94,8 +96,10 @@ a higher speed.
 - A running time is never shorter than the exact time of the whole run. It's the sum of the stretches
   at one speed, each at the full speed that the method allows, and rounded up to a millisecond.
 - A signal waits for the furthest block that holds it. Its headway is the sighting time plus the
-  running time, rounded up to a second, and it's provisional just if the run passes the line's end.
-  The line's headway is the longest, and the first signal that has it is the limiting one.
+  running time, rounded up to a second. The line's headway is the longest, and the first signal that
+  has it is the limiting one.
+- A signal's headway is provisional just if the signal is near the start or the run passes the line's
+  end. A warning is provisional just if it starts at a signal near the start.
 - A headway is never turned into more trains than fit in an hour.
 - Working out the headways always ends, with no overflow or other panic.
 - A report is made from the line and the train that were read, and the margins that were given. It's
@@ -112,7 +116,7 @@ like the end blocks. They trust the braking table's figures.
 - The report's text: that the right results are put in its rows and summary, and the reason that's
   given for a refusal.
 - That "Stops by" is the first signal that will do, and the entry shown is the mildest that will.
-- That adding blocks to the end of the line changes only the provisional headways.
+- That adding blocks at either end changes no signal's headway or warning that isn't provisional.
 - The exit codes, and a line of a million blocks of a kilometre each.
 
 The tests run the whole command on generated files, with drawn braking tables, numbers to a

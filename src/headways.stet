@@ -8,12 +8,14 @@ import ./warnings { Stop }
 
 pub data Margins { sighting: Time, overlap: Distance }
 
+// A figure is provisional if it rests on track before the line or after it, which wasn't entered.
 pub data Signal {
-  warning: Stop?,        // how a train is stopped when this signal is at danger
-  waits_for: Size,       // the furthest block that has to be free for this signal to be clear
-  run: Metres,           // how far the leading train runs from this signal until that block is free
-  headway: Int,          // in seconds
-  is_provisional: Bool,  // whether that run passes the end of the line, where the track is unknown
+  warning: Stop?,                // how a train is stopped when this signal is at danger
+  is_warning_provisional: Bool,  // whether that starts at a signal near the start
+  waits_for: Size,               // the furthest block that has to be free to clear this signal
+  run: Metres,                   // how far the leading train runs from here until that one is free
+  headway: Int,                  // in seconds
+  is_headway_provisional: Bool,  // whether that run begins near the start, or passes the end
 }
 
 // There's a Signal for each block. `limiting` is the index of the first with the longest headway.
@@ -44,6 +46,11 @@ fn furthest_holder(stops: [Stop?], signal: Size) -> Size {
   var block = signal
   while block + 1 < stops.size and holds(block + 1, stops[block + 1], signal) { block += 1 }
   block
+}
+
+// Whether a train whose head is at `signal` still has its tail on the track before the line.
+fn is_near_start(line: Line, train: Train, signal: Size) -> Bool {
+  line.blocks[signal].start < train.length
 }
 
 // Returns where the leading train's head is when `block` becomes free.
@@ -127,12 +134,23 @@ pub fn plan(line: Line, train: Train, margins: Margins) -> Plan {
     }
   }
 
-  // A run ends as the tail clears the overlap, and it's provisional if the head has left the line.
+  // A run ends as the tail clears the overlap. It's provisional if the tail begins it before the
+  // line, or the head ends it after the line.
   claim if succeeds {
     every index, signal in result.signals {
       head = line.blocks[index].start + signal.run
       head - train.length == line.blocks[signal.waits_for].end + margins.overlap
-        and signal.is_provisional == line.blocks.all(block => block.end < head)
+        and signal.is_headway_provisional
+          == (line.blocks[index].start - train.length < 0
+            or line.blocks.all(block => block.end < head))
+    }
+  }
+
+  // A warning is provisional if the tail is before the line as the train starts to brake.
+  claim if succeeds {
+    every signal in result.signals {
+      signal.is_warning_provisional
+        == (signal.warning is some(stop) and line.blocks[stop.from].start - train.length < 0)
     }
   }
 
@@ -167,10 +185,11 @@ pub fn plan(line: Line, train: Train, margins: Margins) -> Plan {
     free = free_at(line, train, margins, waits_for)
     signals.push(Signal {
       warning: stops[index],
+      is_warning_provisional: stops[index] is some(stop) and is_near_start(line, train, stop.from),
       waits_for,
       run: free - block.start,
       headway: headway(line, train, margins, index, waits_for),
-      is_provisional: free > line.length(),
+      is_headway_provisional: is_near_start(line, train, index) or free > line.length(),
     })
   }
 

@@ -46,9 +46,10 @@ test "the first of equal headways limits the line" {
 }
 
 test "a headway is provisional if the leading train runs past the end of the line" {
-  exact = plan_of([(500, 0, 72), (500, 0, 72), (380, 0, 72)])
-  expect exact.signals.map(signal => signal.is_provisional) == [false, true, true]
-  expect plan_of([(500, 0, 72), (500, 0, 72), (379.999, 0, 72)]).signals[0].is_provisional
+  exact = plan_of([(500, 0, 72), (500, 0, 72), (500, 0, 72), (380, 0, 72)])
+  expect exact.signals[1..].map(signal => signal.is_headway_provisional) == [false, true, true]
+  short = plan_of([(500, 0, 72), (500, 0, 72), (500, 0, 72), (379.999, 0, 72)])
+  expect short.signals[1].is_headway_provisional
 }
 
 test "a line with no room for a warning is refused" {
@@ -80,7 +81,7 @@ test "more blocks change only the provisional headways" (
 ) {
   longer = signals_after_approach(known + more)
   for index, signal in signals_after_approach(known) {
-    if not signal.is_provisional { expect longer[index] == signal }
+    if not signal.is_headway_provisional { expect longer[index] == signal }
   }
 }
 

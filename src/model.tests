@@ -157,13 +157,18 @@ pub fn expected_lines(world: World) -> List<Text> {
   }
 
   longest = headways.max() else panic("there's a block")
-  is_provisional = last_blocks.map(block => freed_at(world, block) > start(world, count))
+  is_near_start = List.filled_by(count, signal => start(world, signal) < world.train_length)
+  is_provisional = List.filled_by(count, signal => {
+    is_near_start[signal] or freed_at(world, last_blocks[signal]) > start(world, count)
+  })
+
   var lines = List<Text>()
   for signal, block in last_blocks {
     stop = if warnings[signal] is some((from, to)) {
       cell = cell_between(world, from, to)
       conditions = "{decimal(cell.speed)} km/h, {decimal(cell.gradient)}‰"
-      "S{from} S{to} {decimal(cell.distance)} m ({conditions})"
+      mark = if is_near_start[from] { " (provisional)" } else { "" }
+      "S{from}{mark} S{to} {decimal(cell.distance)} m ({conditions})"
     } else {
       "before the line - -"
     }

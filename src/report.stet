@@ -11,11 +11,15 @@ fn entry_text(entry: Entry) -> Text {
   "{number(entry.distance)} m ({number(entry.speed)} km/h, {number(entry.gradient)}‰)"
 }
 
+fn caveat(is_provisional: Bool) -> Str {
+  if is_provisional { " (provisional)" } else { "" }
+}
+
 fn signal_row(line: Line, plan: Plan, index: Size) -> List<Text> {
   signal = plan.signals[index]
   var row: List<Text> = [line.blocks[index].signal]
   if signal.warning is some(stop) {
-    row.push(line.blocks[stop.from].signal)
+    row.push("{line.blocks[stop.from].signal}{caveat(signal.is_warning_provisional)}")
     row.push(line.blocks[stop.to].signal)
     row.push(entry_text(stop.entry))
   } else {
@@ -24,7 +28,7 @@ fn signal_row(line: Line, plan: Plan, index: Size) -> List<Text> {
 
   var notes = List<Text>()
   if signal.headway == plan.signals[plan.limiting].headway { notes.push("longest") }
-  if signal.is_provisional { notes.push("provisional") }
+  if signal.is_headway_provisional { notes.push("provisional") }
 
   row.push(line.blocks[signal.waits_for].signal)
   row.push("{number(signal.run)} m")
@@ -37,10 +41,10 @@ fn summary(line: Line, plan: Plan) -> Text {
   limiting = plan.signals[plan.limiting]
   block = line.blocks[limiting.waits_for].signal
   signal = line.blocks[plan.limiting].signal
-  caveat = if limiting.is_provisional { " (provisional)" } else { "" }
+  mark = caveat(limiting.is_headway_provisional)
   """
-    Line headway: {limiting.headway} s{caveat}
-    Trains an hour: {headways.trains_per_hour(limiting.headway)}{caveat}
+    Line headway: {limiting.headway} s{mark}
+    Trains an hour: {headways.trains_per_hour(limiting.headway)}{mark}
     Limiting block: {block}, which holds signal {signal}
     """
 }
