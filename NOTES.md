@@ -16,6 +16,7 @@
 6. Nothing is rounded toward a shorter distance, a shorter time or more trains an hour.
 7. Adding blocks at either end of a line changes no signal's headway, and moves no warning from the
    signal named for it, unless that figure was marked provisional.
+8. Every row of the braking table is used, however many there are.
 
 ## Other rules
 - A block has one speed, its highest, which is used both for braking and for timing.

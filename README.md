@@ -105,19 +105,22 @@ a higher speed.
 - A report is made from the line and the train that were read, and the margins that were given. It's
   printed whole if the run succeeds, and none of it is printed if they're refused.
 
+It's also proved that every row that's found in the train's file, after the first two, becomes a row
+of the braking table, in order and however many there are.
+
 **Where the proofs stop.** A headway is enough only if trains are never slower than the speeds entered,
 so time lost accelerating, slowing or standing isn't covered. A warning is enough only if they're never
 faster. The proofs know of no signals but those in the file, and take the track beyond the ends to be
 like the end blocks. They trust the braking table's figures.
 
 **Only tested:**
-- Reading the options and the files' cells, and refusing a repeated signal. Adding a block to the
-  line or a row to the table is proved to keep it as it's given.
+- Reading the options, splitting the files into rows and reading their cells, and refusing a repeated
+  signal. Adding a block to the line or a row to the table is proved to keep it as it's given.
 - The report's text: that the right results are put in its rows and summary, and the reason that's
   given for a refusal.
 - That "Stops by" is the first signal that will do, and the entry shown is the mildest that will.
 - That adding blocks at either end changes no signal's headway or warning that isn't provisional.
-- The exit codes, and a line of a million blocks of a kilometre each.
+- The exit codes, a line of a million blocks of a kilometre each, and a table of a million rows.
 
 The tests run the whole command on generated files, with drawn braking tables, numbers to a
 thousandth, and sighting times that put a headway within a millisecond of a whole second. They compare

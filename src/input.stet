@@ -106,6 +106,15 @@ fn Row.braking_row(self) -> braking.Row {
 }
 
 pub fn read_train(text: Str) -> Train {
+  // Each row after the first two becomes a row of the table, however many there are.
+  claim if succeeds {
+    read_rows(text) returns file_rows
+      and result.braking.rows.size == file_rows.size - 2
+      and every index, row in result.braking.rows {
+        file_rows[index + 2].braking_row() returns entries and entries == row
+      }
+  }
+
   rows = read_rows(text)
   if rows.size < 3 {
     fail Mistake {

@@ -1,7 +1,7 @@
 // These tests run the real main on a simulated machine.
 import server/scenarios { CommandResult, run_command, start_command, write_file }
 import ./model
-import ./worlds { AnyWorld, World }
+import ./worlds { AnyWorld, World, decimal }
 
 const example_line: Str = embed "../examples/line.csv"
 const example_train: Str = embed "../examples/train.csv"
@@ -135,6 +135,28 @@ test "a signal a train's length on isn't near the start, but any nearer is" with
       D       C                D         460 m (80 km/h, 0‰)  E          1980.001 m     98 s  longest, provisional
       E       D                E         460 m (80 km/h, 0‰)  F          1980.001 m     98 s  longest, provisional
       F       E                F         460 m (80 km/h, 0‰)  F          1380.001 m     71 s  provisional
+
+      Line headway: 98 s (provisional)
+      Trains an hour: 36 (provisional)
+      Limiting block: B, which holds signal A
+      """)
+  })
+}
+
+test "the last row of a long braking table is used" with scenarios {
+  with_example(() => {
+    var train = "length_m,200\nspeed_kmh,0\n"
+    for row in 1..=640 {
+      train.add("{decimal(row * 250)},{(row * row * 7).ceil_div(1600)}\n")
+    }
+
+    write_file("train.csv", train)
+    expect run_blocks("A,1800,0,160\nB,1800,0,160\nC,1800,0,160\nD,1800,0,160\n") == reported("""
+      Signal  Warning from     Stops by  Stopping distance      Waits for     Run  Headway
+      A       before the line  -         -                      B          3980 m     98 s  longest, provisional
+      B       A (provisional)  B         1792 m (160 km/h, 0‰)  C          3980 m     98 s  longest
+      C       B                C         1792 m (160 km/h, 0‰)  D          3980 m     98 s  longest, provisional
+      D       C                D         1792 m (160 km/h, 0‰)  D          2180 m     58 s  provisional
 
       Line headway: 98 s (provisional)
       Trains an hour: 36 (provisional)

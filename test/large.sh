@@ -1,5 +1,6 @@
 #!/bin/sh
-# Runs a line of the greatest length, a billion metres, and the largest numbers that are accepted.
+# Runs a line of the greatest length, a billion metres, a long braking table, and the largest numbers
+# that are accepted.
 set -eu
 
 expect_line() {
@@ -19,6 +20,16 @@ awk -v header="$header" 'BEGIN {
 expect_line 'Line headway: 118 s'
 expect_line 'Limiting block: S500001, which holds signal S499998'
 test "$(grep -c '^S[0-9]' out)" = 1000000
+
+# A braking table of a million rows, of which the line needs the last.
+awk 'BEGIN {
+  print "length_m,200"
+  print "speed_kmh,0"
+  for (i = 1; i <= 1000000; i++) print i "e-3," i "e-3"
+}' > train.csv
+printf '%s\nA,1000,0,1000\nB,1000,0,1000\n' "$header" > line.csv
+"$PROGRAM" line.csv train.csv --sighting 8 --overlap 180 > out
+grep -qF ' 1000 m (1000 km/h, 0' out
 
 # Three billion metres at a metre an hour, and a billion seconds of sighting.
 printf 'length_m,1e9\nspeed_kmh,0\n0.001,1\n1e9,1e9\n' > train.csv
