@@ -100,6 +100,9 @@ a higher speed.
   has it is the limiting one.
 - A signal's headway is provisional just if the signal is near the start or the run passes the line's
   end. A warning is provisional just if it starts at a signal near the start.
+- **Adding blocks at either end** changes no signal's headway, and moves no warning from the signal
+  named for it, unless that figure was provisional or the longer line is refused. src/extending.stet
+  states this. It doesn't cover the line's headway.
 - A headway is never turned into more trains than fit in an hour.
 - Working out the headways always ends, with no overflow or other panic.
 - A report is made from the line and the train that were read, and the margins that were given. It's
@@ -116,10 +119,9 @@ like the end blocks. They trust the braking table's figures.
 **Only tested:**
 - Reading the options, splitting the files into rows and reading their cells, and refusing a repeated
   signal. Adding a block to the line or a row to the table is proved to keep it as it's given.
-- The report's text: that the right results are put in its rows and summary, and the reason that's
-  given for a refusal.
+- The report's text: that the right results and marks are put in its rows and summary, its closing
+  note, and the reason that's given for a refusal.
 - That "Stops by" is the first signal that will do, and the entry shown is the mildest that will.
-- That adding blocks at either end changes no signal's headway or warning that isn't provisional.
 - The exit codes, a line of a million blocks of a kilometre each, and a table of a million rows.
 
 The tests run the whole command on generated files, with drawn braking tables, numbers to a

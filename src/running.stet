@@ -12,7 +12,7 @@ pub data Leg { from: Position, to: Position, speed: Speed } where from < to
 // At 1 km/h, a metre takes 3,600 milliseconds.
 const milliseconds_per_metre = 3600
 
-spec fn Leg.milliseconds(self) -> Int {
+pub spec fn Leg.milliseconds(self) -> Int {
   ((@to.units - @from.units) * 3600 + @speed.units - 1) / @speed.units
 }
 

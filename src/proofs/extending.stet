@@ -1,0 +1,153 @@
+// Shows that a stop or a run comes out the same on a longer line, if the whole train is within the
+// shorter one throughout.
+part of extending
+
+// More blocks never bring a warning nearer, and move it back only if it started near the start.
+proof fn same_warning(lines: Lines, short: Plan, long: Plan, index: Size) {
+  require lines.agree(), index < short.signals.size, lines.added + index < long.signals.size
+  require index < lines.short.blocks.size
+
+  spec before = short.signals[index].warning
+  spec after = long.signals[lines.added + index].warning
+
+  require is_warning_for(before, lines.short, lines.train, index)
+  require is_warning_for(after, lines.long, lines.train, lines.added + index)
+
+  claim if before is some(stop) and lines.short.blocks[stop.from].start >= lines.train.length {
+    after is some(same) and same.from == lines.added + stop.from
+  }
+
+  claim if after is some(stop) and stop.from >= lines.added {
+    before is some(same) and lines.added + same.from >= stop.from
+  }
+
+  added = lines.added
+  if before is some(stop) {
+    same_stop(lines, stop, Stop { ..stop, from: stop.from + added, to: stop.to + added })
+  }
+
+  if after is some(stop) and stop.from >= added {
+    same_stop(lines, Stop { ..stop, from: stop.from - added, to: stop.to - added }, stop)
+  }
+}
+
+spec fn is_warning_for(warning: Stop?, line: Line, train: Train, signal: Int) -> Bool {
+  warnings.is_nearest(warning, line, train, signal)
+    and if warning is some(stop) { stop.to <= signal and stop.is_safe(line, train) }
+}
+
+proof fn same_stop(lines: Lines, short: Stop, long: Stop) {
+  require lines.agree(), short.from < short.to < lines.short.blocks.size, long.entry == short.entry
+  require long.from == lines.added + short.from, long.to == lines.added + short.to
+
+  claim if long.is_safe(lines.long, lines.train) { short.is_safe(lines.short, lines.train) }
+  claim if short.is_safe(lines.short, lines.train)
+      and lines.short.blocks[short.from].start >= lines.train.length {
+    long.is_safe(lines.long, lines.train)
+  }
+
+  prove every index, block in lines.long.blocks {
+    if lines.short.blocks.get(index - lines.added) is some(same) {
+      block.start.units == lines.shift() + same.start.units
+        and block.end.units == lines.shift() + same.end.units
+        and block.speed == same.speed
+        and block.gradient == same.gradient
+    }
+  }
+}
+
+// Whether the train is all within the short line while its head runs between two points.
+spec fn Lines.have_room(self, from: Int, to: Int) -> Bool {
+  @train.length.units <= from < to and @short.blocks.last() is some(last) and to <= last.end.units
+}
+
+proof fn same_time(
+  lines: Lines,
+  from: Distance,
+  to: Position,
+  long_from: Distance,
+  long_to: Position,
+) {
+  require lines.agree(), lines.have_room(from.units, to.units)
+  require long_from.units == lines.shift() + from.units, long_to.units == lines.shift() + to.units
+
+  claim running.time(lines.long, lines.train.length, long_from, long_to)
+    == running.time(lines.short, lines.train.length, from, to)
+
+  short = running.legs(lines.short, lines.train.length, from, to)
+  long = running.legs(lines.long, lines.train.length, long_from, long_to)
+  prove is_run(short, lines.short, lines.train)
+  prove is_run(long, lines.long, lines.train)
+  prove every index in 0..short.size {
+    index < long.size and long[index].milliseconds() == short[index].milliseconds()
+  } by {
+    same_leg(lines, short, long, index)
+  }
+
+  same_leg(lines, short, long, short.size - 1)
+  prove long.size == short.size
+  prove long.map(leg => leg.milliseconds()) == short.map(leg => leg.milliseconds())
+}
+
+spec fn is_leg(leg: Leg, line: Line, train: Train) -> Bool {
+  leg.keeps_to_speeds(line, train.length) and leg.is_at_full_speed(line, train.length)
+}
+
+spec fn is_run(legs: [Leg], line: Line, train: Train) -> Bool {
+  legs.size > 0 and every i, leg in legs {
+    is_leg(leg, line, train)
+      and legs[0].from <= leg.from
+      and leg.to <= legs[legs.size - 1].to
+      and (i == 0 or leg.from == legs[i - 1].to and leg.speed != legs[i - 1].speed)
+  }
+}
+
+// Two runs over the same track are divided into the same legs.
+proof fn same_leg(lines: Lines, short: [Leg], long: [Leg], index: Int) {
+  require lines.agree(), 0 <= index < short.size
+  require is_run(short, lines.short, lines.train), is_run(long, lines.long, lines.train)
+  require lines.have_room(short[0].from.units, short[short.size - 1].to.units)
+  require long[0].from.units == lines.shift() + short[0].from.units
+  require long[long.size - 1].to.units == lines.shift() + short[short.size - 1].to.units
+  decreases index
+
+  claim index < long.size
+    and long[index].from.units == lines.shift() + short[index].from.units
+    and long[index].to.units == lines.shift() + short[index].to.units
+    and long[index].speed == short[index].speed
+
+  if index > 0 { same_leg(lines, short, long, index - 1) }
+  prove index < long.size and long[index].from.units == lines.shift() + short[index].from.units
+  same_speed(lines, short[index], long[index], short[index].from.units)
+
+  // If either leg ended first, the next one would have the same speed, which it never does.
+  (short_end, long_end) = (short[index].to.units, long[index].to.units - lines.shift())
+  if short_end < long_end { same_speed(lines, short[index + 1], long[index], short_end) }
+  if long_end < short_end { same_speed(lines, short[index], long[index + 1], long_end) }
+}
+
+// Legs that share a point have the same speed, since the train is then in the same blocks.
+proof fn same_speed(lines: Lines, short: Leg, long: Leg, head: Int) {
+  require lines.agree(), lines.have_room(head, head + 1)
+  require is_leg(short, lines.short, lines.train), is_leg(long, lines.long, lines.train)
+  require short.from.units <= head < short.to.units
+  require long.from.units <= lines.shift() + head < long.to.units
+
+  claim long.speed == short.speed
+
+  length = lines.train.length
+  prove every index, block in lines.short.blocks {
+    if journeys.is_in_block(lines.short, length, head, index) { long.speed <= block.speed }
+  } by {
+    prove lines.long.blocks[lines.added + index].speed == block.speed
+  }
+
+  prove every index, block in lines.long.blocks {
+    if journeys.is_in_block(lines.long, length, lines.shift() + head, index) {
+      short.speed <= block.speed
+    }
+  } by {
+    prove lines.added <= index < lines.added + lines.short.blocks.size
+    prove lines.short.blocks[index - lines.added].speed == block.speed
+  }
+}
