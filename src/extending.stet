@@ -3,7 +3,6 @@
 part proofs/extending
 
 import ./headways { Margins, Plan }
-import ./journeys
 import ./line { Line }
 import ./running { Leg }
 import ./train { Train }

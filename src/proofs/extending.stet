@@ -45,15 +45,6 @@ proof fn same_stop(lines: Lines, short: Stop, long: Stop) {
       and lines.short.blocks[short.from].start >= lines.train.length {
     long.is_safe(lines.long, lines.train)
   }
-
-  prove every index, block in lines.long.blocks {
-    if lines.short.blocks.get(index - lines.added) is some(same) {
-      block.start.units == lines.shift() + same.start.units
-        and block.end.units == lines.shift() + same.end.units
-        and block.speed == same.speed
-        and block.gradient == same.gradient
-    }
-  }
 }
 
 // Whether the train is all within the short line while its head runs between two points.
@@ -85,8 +76,6 @@ proof fn same_time(
   }
 
   same_leg(lines, short, long, short.size - 1)
-  prove long.size == short.size
-  prove long.map(leg => leg.milliseconds()) == short.map(leg => leg.milliseconds())
 }
 
 spec fn is_leg(leg: Leg, line: Line, train: Train) -> Bool {
@@ -117,7 +106,6 @@ proof fn same_leg(lines: Lines, short: [Leg], long: [Leg], index: Int) {
     and long[index].speed == short[index].speed
 
   if index > 0 { same_leg(lines, short, long, index - 1) }
-  prove index < long.size and long[index].from.units == lines.shift() + short[index].from.units
   same_speed(lines, short[index], long[index], short[index].from.units)
 
   // If either leg ended first, the next one would have the same speed, which it never does.
@@ -134,20 +122,4 @@ proof fn same_speed(lines: Lines, short: Leg, long: Leg, head: Int) {
   require long.from.units <= lines.shift() + head < long.to.units
 
   claim long.speed == short.speed
-
-  length = lines.train.length
-  prove every index, block in lines.short.blocks {
-    if journeys.is_in_block(lines.short, length, head, index) { long.speed <= block.speed }
-  } by {
-    prove lines.long.blocks[lines.added + index].speed == block.speed
-  }
-
-  prove every index, block in lines.long.blocks {
-    if journeys.is_in_block(lines.long, length, lines.shift() + head, index) {
-      short.speed <= block.speed
-    }
-  } by {
-    prove lines.added <= index < lines.added + lines.short.blocks.size
-    prove lines.short.blocks[index - lines.added].speed == block.speed
-  }
 }
