@@ -1,28 +1,29 @@
 # Notes
 
-## Open question for the owner
-- **Does rule 7 cover the line's headway?** It's taken to cover only the signals'. The line's figures
-  are marked just if the limiting signal's headway is, as asked, but another signal's can overtake it.
-  The example's unmarked 120 s becomes 169 s if a kilometre at 40 km/h comes next, and only the report's
-  closing note warns of that. To cover them, the line's figures would have to be marked in every report.
-
 ## Rules that must always hold
 1. A warning starts far enough back for the train to stop, at the highest speed and on the steepest
    fall that any part of the train meets on the way.
 2. Going faster, or more steeply downhill, never shortens a stopping distance.
 3. A speed or a gradient outside the braking table is refused, and never guessed at.
 4. A block counts as free only once the leading train's tail has cleared the overlap past its end.
-5. A train that follows at the line's headway never sights a warning signal.
+5. A train that makes the same journey at the line's headway never sights a warning signal. One that
+   stands at a signal hasn't passed it, and sights it only for the sighting time before it leaves.
 6. Nothing is rounded toward a shorter distance, a shorter time or more trains an hour.
-7. Adding blocks at either end of a line changes no signal's headway, and moves no warning from the
-   signal named for it, unless that figure was marked provisional.
+7. Adding blocks at either end of a line, with or without stations in them, changes no signal's
+   headway, and moves no warning from the signal named for it, unless that figure was marked
+   provisional. This covers only signals' headways: the line's can grow even if it's unmarked.
 8. Every row of the braking table is used, however many there are.
+9. Rates and stations never shorten a headway, and never change a warning, a run or the block that a
+   signal waits for.
 
 ## Other rules
 - A block has one speed, its highest, which is used both for braking and for timing.
-- A change of speed is timed as instant. A train slows as its head enters a slower block, and speeds
-  up only when its tail has left.
-- The track beyond each end of the line is taken to be free, with the end block's speed and gradient.
+- Without rates, a change of speed is timed as instant. A train slows as its head enters a slower
+  block, and speeds up only when its tail has left.
+- With rates, trains make every stop, and otherwise go as fast as the rates and the blocks allow, head
+  to tail. A dwell counts if the head stops after the signal, and no later than the run's end.
+- The track beyond each end of the line is taken to be free, with the end block's speed and gradient,
+  and no stations.
 - There's no limit on aspects, so a warning starts as many blocks back as it needs to.
 - Headways that round to the same second tie. Each is marked as longest, and the first of those
   signals names the limiting block.
@@ -34,8 +35,15 @@
 - A block whose warning starts before the line holds every signal up to it. Signals before the first
   aren't rated.
 - Provisional headways count toward the line's. One that both ends affect is marked once.
+- With rates, a headway is provisional if its signal is nearer the first than a train's length plus
+  the distance to reach the line's highest speed from rest, or if its run ends beyond the line's end or
+  nearer to it than the distance to slow from that speed to rest.
 - A warning that starts "before the line" is never marked.
-- The running time is rounded up to a millisecond for each stretch at one speed.
+- Without rates, the running time is rounded up to a millisecond for each stretch at one speed.
+- With rates, rounding may add a hundredth of a second for each stretch of accelerating, slowing or
+  steady speed, and a run at one steady speed keeps its headway. Rule 9 comes first where they clash,
+  which takes many tiny blocks whose speeds follow the train's own.
+- With rates, a block above 1,000 km/h is refused.
 - A number with more than three decimal places is refused rather than rounded, since a longer block is
   safer for timing and a shorter one for braking.
 - Lengths, distances, the whole line, a block's speed and the sighting time can be at most a billion
@@ -43,8 +51,10 @@
 - A stopping distance of 0 is refused unless its speed is 0.
 - A signal's name can't be empty, be repeated or have control characters. Names are compared as they
   read: case counts, but invisible characters, and how a space or an accent was typed, don't.
+- Stations' names follow the same rules, among themselves, so a station may share a signal's name. A
+  station's row finds its signal by how the name reads.
 - Blank rows, spaces of any kind around a cell and empty cells at the end of a row are ignored.
   Headers have to match exactly, so that other units or a swapped column can't slip through.
 - Only the first mistake is reported, and then no results are printed.
-- Every report ends with the same note, which says what a provisional figure is, and that time lost
-  slowing, standing or accelerating isn't counted.
+- Every report ends with a note that says what a provisional figure is. It then gives the rates, or
+  without them says that time lost slowing, standing or accelerating isn't counted.
