@@ -16,3 +16,7 @@ pub type Position = Metres where 0 <= it <= 3_000_000_000
 
 // Metres of rise in each kilometre, in the direction of travel, so downhill is negative.
 pub type Gradient = Permille
+
+// How quickly a train gains or loses speed. The limits are the owner's.
+pub type MetresPerSecondSquared = Decimal(3)
+pub type Rate = MetresPerSecondSquared where 0.01 <= it <= 5

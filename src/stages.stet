@@ -1,0 +1,60 @@
+// Times a train over a piece of track with one speed limit. It accelerates, holds its speed and
+// then slows, and any of the three may take no time. Speeds are only ever rounded down, so what's
+// timed is a way of driving that's really possible, and the fastest train takes no longer.
+import ./units { Rate }
+
+pub data Rates { acceleration: Rate, deceleration: Rate }
+
+// A speed in millimetres an hour, up to 1,000 km/h. At the gentlest rate, a train gains one of
+// these in 28 microseconds, so rounding to them costs far less than a hundredth of a second.
+pub type FineSpeed = Int where 0 <= it <= 1_000_000_000
+pub type SquaredSpeed = Int where 0 <= it <= 1_000_000_000_000_000_000
+
+// No block is slower than a metre an hour, and there's room to reach that within any millimetre.
+const crawl = 1000
+pub type MovingSpeed = FineSpeed where it >= crawl
+
+pub type Millimetres = Int where 0 <= it <= 3_000_000_000_000
+
+pub data Stage { length: Millimetres, entry: FineSpeed, peak: MovingSpeed, exit: FineSpeed }
+  where entry <= peak and exit <= peak
+
+// Returns how much the square of a FineSpeed changes over a distance, by v² = u² + 2as.
+pub fn squared_change(rate: Rate, distance: Millimetres) -> i128 {
+  i128(2 * 3600 * 3600 * rate.units) * distance
+}
+
+// Whether there's room to accelerate to the peak and to slow from it.
+fn Stage.fits(self, rates: Rates) -> Bool {
+  gained = i128(@peak * @peak - @entry * @entry)
+  shed = i128(@peak * @peak - @exit * @exit)
+  gained * rates.deceleration.units + shed * rates.acceleration.units
+    <= squared_change(rates.acceleration, @length) * rates.deceleration.units
+}
+
+// Returns the stage with a lower peak, and with its ends brought down to that if they're above it.
+fn Stage.capped(self, peak: MovingSpeed) -> Stage {
+  Stage { length: @length, entry: min(@entry, peak), peak, exit: min(@exit, peak) }
+}
+
+// Takes the highest speeds that are allowed, and lowers the peak until there's room to reach it.
+pub fn fastest(limits: Stage, rates: Rates) -> Stage {
+  require limits.length > 0
+
+  if limits.fits(rates) { return limits }
+
+  above_crawl =
+    (limits.peak - crawl).partition_point(extra => limits.capped(crawl + extra + 1).fits(rates))
+  limits.capped(crawl + above_crawl)
+}
+
+// Rounds up. Changing between speeds u and v takes (v - u)² / 2av longer than covering the same
+// track at v, so this is the time at the peak speed, plus that much for each end.
+pub fn Stage.nanoseconds(self, rates: Rates) -> i128 {
+  (acceleration, deceleration) = (rates.acceleration.units, rates.deceleration.units)
+  at_peak = squared_change(rates.acceleration, @length) * deceleration
+  accelerating = i128((@peak - @entry) * (@peak - @entry)) * deceleration
+  slowing = i128((@peak - @exit) * (@peak - @exit)) * acceleration
+  per_second = i128(2 * 3600 * acceleration * deceleration) * @peak
+  ((at_peak + accelerating + slowing) * 1_000_000_000).div_round(per_second, :ceiling) else never
+}
