@@ -1,7 +1,9 @@
 // Works out each signal's headway, and the line's.
+import ./course { Course }
 import ./journeys { Journey }
 import ./line { Line }
 import ./running
+import ./stages { Rates }
 import ./train { Train }
 import ./units { Distance, Metres, Position, Time }
 import ./warnings { Stop }
@@ -15,7 +17,8 @@ pub data Signal {
   waits_for: Size,               // the furthest block that has to be free to clear this signal
   run: Metres,                   // how far the leading train runs from here until that one is free
   headway: Int,                  // in seconds
-  is_headway_provisional: Bool,  // whether that run begins near the start, or passes the end
+  lost: Int,                     // how many of those are spent slowing, standing or accelerating
+  is_headway_provisional: Bool,  // whether track beyond the line's ends could change that
 }
 
 // There's a Signal for each block. `limiting` is the index of the first with the longest headway.
@@ -93,7 +96,15 @@ fn headway(line: Line, train: Train, margins: Margins, signal: Size, block: Size
   (margins.sighting + running.time(line, train.length, from, to)).to_int(:ceiling)
 }
 
-pub fn plan(line: Line, train: Train, margins: Margins) -> Plan {
+// Returns the seconds that a run on the course adds to a headway that took its changes of speed as
+// instant. That one is rounded more coarsely, so it can be the longer, and then it stands.
+fn lost_time(course: Course, margins: Margins, from: Distance, to: Position, instant: Int) -> Int {
+  nanoseconds = margins.sighting.units * 1_000_000 + course.nanoseconds(from, to)
+  seconds = Int(nanoseconds.div_round(1_000_000_000, :ceiling) else never)
+  max(seconds, instant) - instant
+}
+
+pub fn plan(line: Line, train: Train, margins: Margins, rates: Rates? = none) -> Plan {
   claim never panics
   claim terminates
 
@@ -171,6 +182,7 @@ pub fn plan(line: Line, train: Train, margins: Margins) -> Plan {
   stops = warnings.find(line, train)
   if stops.all(stop => stop is none) { fail TooShort {} }
 
+  course: Course? = if rates is some(given) { Course.new(line, train.length, given) } else { none }
   var signals = List<Signal>()
   for index, block in line.blocks {
     invariant every i, signal in signals {
@@ -183,13 +195,21 @@ pub fn plan(line: Line, train: Train, margins: Margins) -> Plan {
 
     waits_for = furthest_holder(stops, index)
     free = free_at(line, train, margins, waits_for)
+    instant = headway(line, train, margins, index, waits_for)
+    var lost = 0, is_near_an_end = is_near_start(line, train, index) or free > line.length()
+    if course is some(driven) {
+      lost = lost_time(driven, margins, block.start, free, instant)
+      is_near_an_end = driven.is_near_an_end(block.start, free)
+    }
+
     signals.push(Signal {
       warning: stops[index],
       is_warning_provisional: stops[index] is some(stop) and is_near_start(line, train, stop.from),
       waits_for,
       run: free - block.start,
-      headway: headway(line, train, margins, index, waits_for),
-      is_headway_provisional: is_near_start(line, train, index) or free > line.length(),
+      headway: instant + lost,
+      lost,
+      is_headway_provisional: is_near_an_end,
     })
   }
 

@@ -97,3 +97,17 @@ test "a steeper fall never shortens a headway" (
     expect changed[index].headway >= signal.headway
   }
 }
+
+test "rates don't shorten a headway that's long only by its rounding" {
+  // Each of these millimetres is timed as a millisecond without rates, but takes a twentieth of it.
+  var blocks: List<(Length, Gradient, Speed)> = [(3000, 0, 72), (100, 0, 72)]
+  for step in 0..2000 { blocks.push((0.001, 0, Speed.units(72_000 + step))) }
+  blocks.push((100, 0, 74))
+
+  (line, margins) = (line_of(blocks), Margins { sighting: 0, overlap: 0 })
+  train = Train { ..sample_train(), length: 0.001 }
+  instant = plan(line, train, margins).signals[1]
+  driven = plan(line, train, margins, Rates { acceleration: 5, deceleration: 5 }).signals[1]
+  expect instant.headway == 12  // The run takes 9.96 s.
+  expect (driven.headway, driven.lost) == (12, 0)
+}

@@ -1,23 +1,38 @@
-// headway LINE TRAIN --sighting SECONDS --overlap METRES
+// headway LINE TRAIN --sighting SECONDS --overlap METRES [--acceleration A --deceleration D]
 import cli
 import io
 import system
+import ./course
 import ./headways { Margins }
 import ./input
 import ./report
-import ./units { Distance, Time }
+import ./stages { Rates }
+import ./units { Distance, Rate, Time }
 import ./warnings
 
 // Works out how closely trains can follow one another, always rounding toward safety.
 data Options {
-  line: cli.File,     // CSV with the columns signal,length_m,gradient_permille,speed_kmh
-  train: cli.File,    // CSV with the train's length and its braking table
-  sighting: Time,     // how long the driver needs to read a signal
-  overlap: Distance,  // how much track is kept clear beyond a signal
+  line: cli.File,       // CSV with the columns signal,length_m,gradient_permille,speed_kmh
+  train: cli.File,      // CSV with the train's length and its braking table
+  sighting: Time,       // how long the driver needs to read a signal
+  overlap: Distance,    // how much track is kept clear beyond a signal
+  acceleration: Rate?,  // the train's gentlest acceleration on the line, in m/s²
+  deceleration: Rate?,  // its gentlest slowing for a stop or a lower speed, in m/s²
 }
+  where acceleration is none or deceleration is not none, "--acceleration needs --deceleration",
+    deceleration is none or acceleration is not none, "--deceleration needs --acceleration"
 
 Options is cli.Cli {
-  line as "LINE", train as "TRAIN", sighting as "--sighting SECONDS", overlap as "--overlap METRES"
+  line as "LINE",
+  train as "TRAIN",
+  sighting as "--sighting SECONDS",
+  overlap as "--overlap METRES",
+  acceleration as "--acceleration A",
+  deceleration as "--deceleration D"
+}
+
+fn Options.rates(self) -> Rates? {
+  Rates { acceleration: try @acceleration, deceleration: try @deceleration }
 }
 
 // The ways that a run can fail. Each one holds the message for the user.
@@ -38,8 +53,8 @@ fn read_file<T: Owned>(file: cli.File, parse: fn(Str) -> T fails input.Mistake) 
 
 fn run(options: Options) {
   // The report is of a plan for the line and the train that were read, and the given margins.
-  claim before report.text(line, plan) {
-    any headways.plan(planned_line, train, margins) returned planned {
+  claim before report.text(line, plan, _) {
+    any headways.plan(planned_line, train, margins, _) returned planned {
       planned_line == line
         and planned == plan
         and margins.sighting == options.sighting
@@ -61,14 +76,16 @@ fn run(options: Options) {
   line = read_file(options.line, input.read_line)
   train = read_file(options.train, input.read_train)
   margins = Margins { sighting: options.sighting, overlap: options.overlap }
-  plan = headways.plan(line, train, margins) catch e {
+  rates = options.rates()
+  plan = headways.plan(line, train, margins, rates) catch e {
     fail Failure.refused(match e {
       warnings.OutsideTable(problem) => report.outside_table(problem, train.braking)
       headways.TooShort(_) => report.too_short
+      course.TooFast(problem) => report.too_fast(problem)
     })
   }
 
-  io.with_stdout(print => print(report.text(line, plan))) catch e {
+  io.with_stdout(print => print(report.text(line, plan, rates))) catch e {
     fail Failure.write_failed("the output is incomplete: {e.text()}")
   }
 }

@@ -223,6 +223,62 @@ test "a margin with more than three decimal places is refused, and not rounded" 
   })
 }
 
+const with_rates = "{usual} --acceleration 0.5 --deceleration 0.6"
+
+fn reported_with(acceleration: Str, deceleration: Str, figures: Str) -> CommandResult {
+  CommandResult { stdout: "{figures}\n\n{model.closing_note_with(acceleration, deceleration)}\n" }
+}
+
+test "with rates, the report counts the time lost slowing and accelerating" with scenarios {
+  with_example(() => {
+    expect run_command(with_rates) == reported_with(
+      "0.5",
+      "0.6",
+      """
+        Signal  Warning from      Stops by  Stopping distance        Waits for     Run  Lost  Headway
+        S1      before the line   -         -                        S3         2680 m   0 s     89 s  provisional
+        S3      S1 (provisional)  S3        1020 m (120 km/h, 0‰)    S7         3530 m   3 s    123 s  provisional
+        S5      S3                S5        1020 m (120 km/h, 0‰)    S9         3230 m   6 s    126 s  longest
+        S7      S3                S5        1020 m (120 km/h, 0‰)    S11        3180 m   7 s    126 s  longest, provisional
+        S9      S5                S9        1380 m (120 km/h, -20‰)  S11        2280 m   4 s     96 s  provisional
+        S11     S7                S11       1380 m (120 km/h, -20‰)  S13        2680 m   4 s     96 s  provisional
+        S13     S11               S13       1020 m (120 km/h, 0‰)    S13        1580 m   0 s     56 s  provisional
+
+        Line headway: 126 s
+        Trains an hour: 28
+        Limiting block: S9, which holds signal S5
+        """,
+    )
+  })
+}
+
+test "each rate needs the other, and is from 0.01 to 5 with three decimals at most" with scenarios {
+  with_example(() => {
+    (one, other) = each(("--acceleration", "--deceleration"), ("--deceleration", "--acceleration"))
+    expect run_command("{usual} {one} 1") == stopped(2, "{one} needs {other} (see --help)")
+    expect run_command("{usual} {one} 0.01 {other} 5").exit_code == 0
+    for rate in ["0.009", "5.001", "0", "-1"] {
+      expect run_command("{usual} {one} {rate} {other} 1")
+        == stopped(2, "{one} must be 0.01 to 5 (see --help)")
+    }
+
+    expect run_command("{usual} {one} 0.5001 {other} 1")
+      == stopped(2, "{one} has to be a number with at most 3 decimal places (see --help)")
+    expect run_command("{with_rates} {one} 1") == stopped(2, "{one} was given twice (see --help)")
+  })
+}
+
+test "a block above 1,000 km/h is refused only with rates" with scenarios {
+  with_example(() => {
+    write_file("train.csv", "length_m,200\nspeed_kmh,0\n0,0\n2000,900")
+    expect run_blocks("A,1000,0,1000\nB,1000,0,1000.001").exit_code == 0
+    expect run_command(with_rates) == stopped(
+      1,
+      "block B: the speed of 1000.001 km/h is above the 1000 km/h that's allowed with rates",
+    )
+  })
+}
+
 test "a reader that goes away ends the tool with 141" with scenarios {
   with_example(() => {
     process = start_command(usual)

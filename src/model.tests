@@ -133,14 +133,27 @@ pub fn with_close_calls(world: World, pick: u8) -> List<World> {
   [world, World { ..world, sighting }, World { ..world, sighting: sighting + 1 }]
 }
 
-pub const closing_note = """
+const provisional_note = """
   A provisional figure depends on the track before the first block or after the last.
   A headway may really be longer, and then so may the line's. A warning may have to start
   further back. Add the neighbouring blocks to settle it.
+  """
+
+pub const closing_note = """
+  {provisional_note}
 
   Headways hold only for trains that keep to the speeds entered. Time lost slowing,
   standing or accelerating isn't counted.
   """
+
+pub fn closing_note_with(acceleration: Str, deceleration: Str) -> Text {
+  """
+    {provisional_note}
+
+    Headways hold only for trains that keep to the speeds and stops entered,
+    accelerating at {acceleration} m/s² and slowing at {deceleration} m/s².
+    """
+}
 
 // Returns all of the report after its headings, with one space between words.
 pub fn expected_lines(world: World) -> List<Text> {

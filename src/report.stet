@@ -1,8 +1,10 @@
 // Words the results, and the reasons for refusing a line.
 import unicode
 import ./braking { Entry, Table }
+import ./course { TooFast }
 import ./headways { Plan }
 import ./line { Line }
+import ./stages { Rates }
 import ./warnings { OutsideTable }
 
 fn number<D: Decimal>(value: D) -> Text { value.text().without_trailing_zeros() }
@@ -15,7 +17,7 @@ fn caveat(is_provisional: Bool) -> Str {
   if is_provisional { " (provisional)" } else { "" }
 }
 
-fn signal_row(line: Line, plan: Plan, index: Size) -> List<Text> {
+fn signal_row(line: Line, plan: Plan, rates: Rates?, index: Size) -> List<Text> {
   signal = plan.signals[index]
   var row: List<Text> = [line.blocks[index].signal]
   if signal.warning is some(stop) {
@@ -32,6 +34,7 @@ fn signal_row(line: Line, plan: Plan, index: Size) -> List<Text> {
 
   row.push(line.blocks[signal.waits_for].signal)
   row.push("{number(signal.run)} m")
+  if rates is not none { row.push("{signal.lost} s") }
   row.push("{signal.headway} s")
   if not notes.is_empty() { row.push(notes.join(", ")) }
   row
@@ -49,23 +52,37 @@ fn summary(line: Line, plan: Plan) -> Text {
     """
 }
 
-const closing_note = """
+const provisional_note = """
   A provisional figure depends on the track before the first block or after the last.
   A headway may really be longer, and then so may the line's. A warning may have to start
   further back. Add the neighbouring blocks to settle it.
-
-  Headways hold only for trains that keep to the speeds entered. Time lost slowing,
-  standing or accelerating isn't counted.
   """
 
-pub fn text(line: Line, plan: Plan) -> Text {
-  var rows: List<List<Text>> = [
-    ["Signal", "Warning from", "Stops by", "Stopping distance", "Waits for", "Run", "Headway"],
-  ]
-  for index in 0..plan.signals.size { rows.push(signal_row(line, plan, index)) }
+fn driving_note(rates: Rates?) -> Text {
+  if rates is some(given) {
+    acceleration = number(given.acceleration)
+    deceleration = number(given.deceleration)
+    """
+      Headways hold only for trains that keep to the speeds and stops entered,
+      accelerating at {acceleration} m/s² and slowing at {deceleration} m/s².
+      """
+  } else {
+    """
+      Headways hold only for trains that keep to the speeds entered. Time lost slowing,
+      standing or accelerating isn't counted.
+      """
+  }
+}
 
-  signals = unicode.format_table(rows, [:left, :left, :left, :left, :left, :right, :right])
-  "{signals}\n{summary(line, plan)}\n\n{closing_note}\n"
+pub fn text(line: Line, plan: Plan, rates: Rates?) -> Text {
+  names: List<Text> = ["Signal", "Warning from", "Stops by", "Stopping distance", "Waits for"]
+  figures: List<Text> = if rates is none { ["Run", "Headway"] } else { ["Run", "Lost", "Headway"] }
+  var rows: List<List<Text>> = [names + figures]
+  for index in 0..plan.signals.size { rows.push(signal_row(line, plan, rates, index)) }
+
+  alignment = names.map(_ => unicode.Align.left) + figures.map(_ => unicode.Align.right)
+  signals = unicode.format_table(rows, alignment)
+  "{signals}\n{summary(line, plan)}\n\n{provisional_note}\n\n{driving_note(rates)}\n"
 }
 
 pub fn outside_table(problem: OutsideTable, braking_table: Table) -> Text {
@@ -82,6 +99,11 @@ pub fn outside_table(problem: OutsideTable, braking_table: Table) -> Text {
 fn outside<D: Decimal>(block: Str, what: Str, value: D, listed: [D], unit: Str) -> Text {
   covered = "{number(listed[0])} to {number(listed[listed.size - 1])}{unit}"
   "block {block}: the {what} of {number(value)}{unit} is outside the braking table ({covered})"
+}
+
+pub fn too_fast(problem: TooFast) -> Text {
+  speed = "the speed of {number(problem.block.speed)} km/h"
+  "block {problem.block.signal}: {speed} is above the {course.max_kmh} km/h that's allowed with rates"
 }
 
 pub const too_short = "the line is too short: no signal is far enough back to warn of a later one"
