@@ -1,10 +1,11 @@
-// Reads the line and the train from their CSV files. README.md describes the layouts.
+// Reads the line, the train and the stations from their CSV files. README.md describes the layouts.
 import csv
 import unicode
 import ./braking { Table }
-import ./line { Line }
+import ./line { Block, Line }
+import ./stations { Station, Stations }
 import ./train { Train }
-import ./units { Distance, Gradient, Kmh, Length, Metres, Speed }
+import ./units { Distance, Dwell, Gradient, Kmh, Length, Metres, Seconds, Speed }
 
 // `line_number` is none if the mistake is that something is missing from the file.
 pub data Mistake { line_number: Size?, message: Text }
@@ -52,28 +53,37 @@ fn visible_name(name: Str) -> Text {
   unicode.nfc(unicode.words(visible).join(" "))
 }
 
+// Returns the name in the row's first cell, which mustn't read as one that's already taken.
+fn Row.new_name(self, what: Str, edit taken: Set<Text>) -> Text {
+  typed = @cells[0]
+  name = visible_name(typed)
+  if name.is_empty() or typed.chars.any(c => c.is_unsafe_to_print()) {
+    fail @mistake("a {what} needs a name, with no control characters")
+  }
+
+  if taken.has(name) { fail @mistake("{what} {typed} is listed twice") }
+  taken.add(name)
+  typed
+}
+
+fn check_header(rows: [Row], expected: Str) {
+  header = rows.first() else fail Mistake { line_number: none, message: "the file is empty" }
+  if header.cells != expected.split(',').map(name => Text(name)) {
+    fail header.mistake("the first row has to be {expected}")
+  }
+}
+
 const line_header = "signal,length_m,gradient_permille,speed_kmh"
 
 pub fn read_line(text: Str) -> Line {
   rows = read_rows(text)
-  header = rows.first() else fail Mistake { line_number: none, message: "the file is empty" }
-  if header.cells != line_header.split(',').map(name => Text(name)) {
-    fail header.mistake("the first row has to be {line_header}")
-  }
+  check_header(rows, line_header)
 
   var line = Line.new(), names = Set<Text>()
   for row in rows[1..] {
     if row.cells.size != 4 { fail row.mistake("a block needs 4 cells: {line_header}") }
 
-    signal = row.cells[0]
-    name = visible_name(signal)
-    if name.is_empty() or signal.chars.any(c => c.is_unsafe_to_print()) {
-      fail row.mistake("a signal needs a name, with no control characters")
-    }
-
-    if names.has(name) { fail row.mistake("signal {signal} is listed twice") }
-    names.add(name)
-
+    signal = row.new_name("signal", edit names)
     length = row.length(1)
     gradient = row.number<Gradient>(2, "a gradient")
     speed = Speed.of(row.number<Kmh>(3, "a speed"))
@@ -146,4 +156,44 @@ pub fn read_train(text: Str) -> Train {
   }
 
   Train { length, braking: braking_table }
+}
+
+const stations_header = "station,signal,distance_m,dwell_s"
+
+fn Row.stopping_point(self, block: Block) -> Distance {
+  distance = @number<Metres>(2, "a distance")
+  length = block.end - block.start
+  if distance <= 0 or distance > length {
+    metres = length.text().without_trailing_zeros()
+    fail @mistake("the distance has to be above 0, and at most the block's length of {metres} m")
+  }
+
+  block.start + distance
+}
+
+pub fn read_stations(text: Str, line: Line) -> Stations {
+  rows = read_rows(text)
+  check_header(rows, stations_header)
+
+  var block_indexes = Map<Text, Size>()
+  for index, block in line.blocks { block_indexes[visible_name(block.signal)] = index }
+
+  var stations = Stations.new(), names = Set<Text>()
+  for row in rows[1..] {
+    if row.cells.size != 4 {
+      fail row.mistake("a station needs 4 cells: {stations_header}")
+    }
+
+    name = row.new_name("station", edit names)
+    index = block_indexes.get(visible_name(row.cells[1]))
+      else fail row.mistake("the line has no signal \"{row.cells[1]}\"")
+    position = row.stopping_point(line.blocks[index])
+    dwell = Dwell.of(row.number<Seconds>(3, "a dwell"))
+      else fail row.mistake("a dwell has to be from 0 to 3600 seconds")
+    stations.add(Station { name, position, dwell }) catch _ {
+      fail row.mistake("each stop has to be further along than the one before")
+    }
+  }
+
+  stations
 }

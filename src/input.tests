@@ -1,5 +1,4 @@
 import random { Rng }
-import ./line { Block }
 import ./samples { sample_train }
 
 const header = "signal,length_m,gradient_permille,speed_kmh\n"
@@ -230,4 +229,64 @@ test "only a standing train stops in no distance" {
 test "a table that contradicts itself is refused at the row that does" {
   expect train_refusal("{train_top}40,200,150\n80,500,600")
     == "4: a stopping distance gets shorter downhill (downhill gradients are negative)"
+}
+
+const stations_top = "station,signal,distance_m,dwell_s\n"
+
+fn stations_in(text: Str) -> List<Station> {
+  read_stations(text, read_line("{header}A,1000,0,80\nZürich 1,500.5,0,80")).all
+}
+
+fn stations_refusal(text: Str) -> Text {
+  refusal(() => { _ = stations_in(text) })
+}
+
+test "stations are read exactly, and a block may have several" {
+  rows = "Ashby,A,0.001,0\nA, A ,1000,3600,,\n\n\"Mill, East\",Zürich 1,500.5,20.125"
+  expect stations_in("{stations_top}{rows}") == [
+    Station { name: "Ashby", position: 0.001, dwell: 0 },
+    Station { name: "A", position: 1000, dwell: 3600 },
+    Station { name: "Mill, East", position: 1500.5, dwell: 20.125 },
+  ]
+}
+
+test "a stations' file needs only its header" {
+  expect stations_in(stations_top) == []
+  expect stations_refusal("") == "0: the file is empty"
+  expect stations_refusal("station,signal,dwell_s,distance_m")
+    == "1: the first row has to be station,signal,distance_m,dwell_s"
+}
+
+test "a station's signal is found by how its name reads" {
+  expect stations_in("{stations_top}Ashby,Zu\u{308}rich\u{a0}1\u{200b},1,0")[0].position == 1001
+  unknown = each("a", "B", "")
+  expect stations_refusal("{stations_top}Ashby,{unknown},1,0")
+    == "2: the line has no signal \"{unknown}\""
+}
+
+test "a station needs a printable name of its own" {
+  expect stations_refusal("{stations_top}{each("", "A\u{1b}B", "\u{200b}")},A,1,0")
+    == "2: a station needs a name, with no control characters"
+  again = each("Zürich", "Zu\u{308}rich")
+  expect stations_refusal("{stations_top}Zürich,A,1,0\n{again},A,2,0")
+    == "3: station {again} is listed twice"
+}
+
+test "a station's numbers have to be there, exact and in range" {
+  expect stations_refusal("{stations_top}Ashby,A,{each("1,", "1,000,45")}")
+    == "2: a station needs 4 cells: station,signal,distance_m,dwell_s"
+  expect stations_refusal("{stations_top}Ashby,Zürich 1,{each("0", "-1", "500.501", "9e15")},45")
+    == "2: the distance has to be above 0, and at most the block's length of 500.5 m"
+  expect stations_refusal("{stations_top}Ashby,A,1,{each("-0.001", "3600.001")}")
+    == "2: a dwell has to be from 0 to 3600 seconds"
+  expect stations_refusal("{stations_top}Ashby,A,1.0001,45")
+    == `2: can't read "1.0001" as a distance with at most 3 decimal places`
+  expect stations_refusal("{stations_top}Ashby,A,1,45.0001")
+    == `2: can't read "45.0001" as a dwell with at most 3 decimal places`
+}
+
+test "each stop has to be further along than the one before" {
+  next = each("Zürich 1,20", "Zürich 1,19.999", "A,1000")
+  expect stations_refusal("{stations_top}Ashby,Zürich 1,20,45\nBrook,{next},45")
+    == "3: each stop has to be further along than the one before"
 }

@@ -20,3 +20,6 @@ pub type Gradient = Permille
 // How quickly a train gains or loses speed. The limits are the owner's.
 pub type MetresPerSecondSquared = Decimal(3)
 pub type Rate = MetresPerSecondSquared where 0.01 <= it <= 5
+
+// How long a train stands at a station. The limit is the owner's.
+pub type Dwell = Seconds where 0 <= it <= 3600
