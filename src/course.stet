@@ -1,8 +1,11 @@
-// Times a train that accelerates and slows at given rates. Each leg of its run becomes a stage,
-// entered as fast as the track behind allows, and left as fast as the track ahead does.
+// Times a train that accelerates and slows at given rates, and stops at stations. Each leg of its
+// run becomes a stage, entered as fast as what's behind allows, and left as fast as what's ahead
+// does.
+import ./driving { Driving, Rates }
 import ./line { Block, Line }
 import ./running { Leg }
-import ./stages { MovingSpeed, Rates, SquaredSpeed, Stage, squared_change }
+import ./stages { MovingSpeed, SquaredSpeed, Stage, squared_change }
+import ./stations { Stations }
 import ./units { Distance, Length, Position, Speed }
 
 // A slow block can hold a train back a long way off, so that's worked out once for the whole line.
@@ -10,6 +13,7 @@ pub type Course {
   line: read Line,
   train_length: Length,
   rates: Rates,
+  stations: read Stations,
   top_speed: MovingSpeed,
   leaving: List<SquaredSpeed>,   // what each block and those before it allow, as the tail leaves it
   entering: List<SquaredSpeed>,  // what each block and those after it allow, as the head enters it
@@ -49,7 +53,7 @@ fn entering_limits(line: Line, rates: Rates) -> List<SquaredSpeed> {
   limits
 }
 
-pub fn Course.new(line: Line, train_length: Length, rates: Rates) -> Course {
+pub fn Course.new(line: Line, train_length: Length, driving: Driving) -> Course {
   require not line.blocks.is_empty()
 
   var top_speed = line.blocks[0].speed
@@ -61,10 +65,11 @@ pub fn Course.new(line: Line, train_length: Length, rates: Rates) -> Course {
   Course {
     line,
     train_length,
-    rates,
+    rates: driving.rates,
+    stations: driving.stations,
     top_speed: fine(top_speed),
-    leaving: leaving_limits(line, rates),
-    entering: entering_limits(line, rates),
+    leaving: leaving_limits(line, driving.rates),
+    entering: entering_limits(line, driving.rates),
   }
 }
 
@@ -78,6 +83,12 @@ fn Course.entry_limit(self, leg: Leg) -> SquaredSpeed {
     limit = lower(limit, @leaving[tail_block - 1], squared_change(@rates.acceleration, distance))
   }
 
+  stops_made = @stations.made_by(leg.from)
+  if stops_made > 0 {
+    distance = (leg.from - @stations.all[stops_made - 1].position).units
+    limit = lower(limit, 0, squared_change(@rates.acceleration, distance))
+  }
+
   limit
 }
 
@@ -88,6 +99,11 @@ fn Course.exit_limit(self, leg: Leg) -> SquaredSpeed {
   if next_block < @line.blocks.size {
     distance = (@line.blocks[next_block].start - leg.to).units
     limit = lower(limit, @entering[next_block], squared_change(@rates.deceleration, distance))
+  }
+
+  if @stations.all.get(@stations.made_by(leg.from)) is some(next) {
+    distance = (next.position - leg.to).units
+    limit = lower(limit, 0, squared_change(@rates.deceleration, distance))
   }
 
   limit
@@ -104,11 +120,33 @@ fn Course.stage(self, leg: Leg) -> Stage {
   stages.fastest(limits, @rates)
 }
 
-// Returns how long the train's head takes to run from one position to another.
+// Returns the time from leaving the leg's start to leaving its end.
+fn Course.leg_nanoseconds(self, leg: Leg) -> i128 {
+  moving = @stage(leg).nanoseconds(@rates)
+  if @stations.all.get(@stations.made_by(leg.from)) is some(next) and next.position == leg.to {
+    moving + next.dwell.units * 1_000_000
+  } else {
+    moving
+  }
+}
+
+// Divides a run into legs, which end where the speed limit changes and at each stop.
+fn Course.legs(self, from: Distance, to: Position) -> List<Leg> {
+  var run = List<Leg>(), start = from
+  for station in @stations.during(from, to) {
+    run.append(running.legs(@line, @train_length, start, station.position))
+    start = station.position
+  }
+
+  if start < to { run.append(running.legs(@line, @train_length, start, to)) }
+  run
+}
+
+// Returns the time from the train's head leaving one position to its leaving another.
 pub fn Course.nanoseconds(self, from: Distance, to: Position) -> i128 {
   require from < to
 
-  running.legs(@line, @train_length, from, to).sum(leg => @stage(leg).nanoseconds(@rates))
+  @legs(from, to).sum(leg => @leg_nanoseconds(leg))
 }
 
 // Whether a stop or a slow block beyond either end of the line could hold the train back during a

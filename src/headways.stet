@@ -1,9 +1,9 @@
 // Works out each signal's headway, and the line's.
 import ./course { Course }
+import ./driving { Driving }
 import ./journeys { Journey }
 import ./line { Line }
 import ./running
-import ./stages { Rates }
 import ./train { Train }
 import ./units { Distance, Metres, Position, Time }
 import ./warnings { Stop }
@@ -104,7 +104,7 @@ fn lost_time(course: Course, margins: Margins, from: Distance, to: Position, ins
   max(seconds, instant) - instant
 }
 
-pub fn plan(line: Line, train: Train, margins: Margins, rates: Rates? = none) -> Plan {
+pub fn plan(line: Line, train: Train, margins: Margins, driving: Driving? = none) -> Plan {
   claim never panics
   claim terminates
 
@@ -182,7 +182,12 @@ pub fn plan(line: Line, train: Train, margins: Margins, rates: Rates? = none) ->
   stops = warnings.find(line, train)
   if stops.all(stop => stop is none) { fail TooShort {} }
 
-  course: Course? = if rates is some(given) { Course.new(line, train.length, given) } else { none }
+  course: Course? = if driving is some(given) {
+    Course.new(line, train.length, given)
+  } else {
+    none
+  }
+
   var signals = List<Signal>()
   for index, block in line.blocks {
     invariant every i, signal in signals {

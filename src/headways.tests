@@ -1,4 +1,4 @@
-import ./samples { line_of, sample_train }
+import ./samples { driving_of, line_of, sample_train }
 import ./units { Gradient, Length, Speed }
 
 // The sample train is 200 m long. At 72 km/h it runs 20 m a second, and stops in 500 m on the
@@ -107,7 +107,7 @@ test "rates don't shorten a headway that's long only by its rounding" {
   (line, margins) = (line_of(blocks), Margins { sighting: 0, overlap: 0 })
   train = Train { ..sample_train(), length: 0.001 }
   instant = plan(line, train, margins).signals[1]
-  driven = plan(line, train, margins, Rates { acceleration: 5, deceleration: 5 }).signals[1]
+  driven = plan(line, train, margins, driving_of(5, 5)).signals[1]
   expect instant.headway == 12  // The run takes 9.96 s.
   expect (driven.headway, driven.lost) == (12, 0)
 }

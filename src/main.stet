@@ -3,10 +3,11 @@ import cli
 import io
 import system
 import ./course
+import ./driving { Driving, Rates }
 import ./headways { Margins }
 import ./input
 import ./report
-import ./stages { Rates }
+import ./stations { Stations }
 import ./units { Distance, Rate, Time }
 import ./warnings
 
@@ -76,8 +77,8 @@ fn run(options: Options) {
   line = read_file(options.line, input.read_line)
   train = read_file(options.train, input.read_train)
   margins = Margins { sighting: options.sighting, overlap: options.overlap }
-  rates = options.rates()
-  plan = headways.plan(line, train, margins, rates) catch e {
+  driving = options.rates().map(rates => Driving { rates, stations: Stations.new() })
+  plan = headways.plan(line, train, margins, driving) catch e {
     fail Failure.refused(match e {
       warnings.OutsideTable(problem) => report.outside_table(problem, train.braking)
       headways.TooShort(_) => report.too_short
@@ -85,7 +86,7 @@ fn run(options: Options) {
     })
   }
 
-  io.with_stdout(print => print(report.text(line, plan, rates))) catch e {
+  io.with_stdout(print => print(report.text(line, plan, options.rates()))) catch e {
     fail Failure.write_failed("the output is incomplete: {e.text()}")
   }
 }

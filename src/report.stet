@@ -2,9 +2,9 @@
 import unicode
 import ./braking { Entry, Table }
 import ./course { TooFast }
+import ./driving { Rates }
 import ./headways { Plan }
 import ./line { Line }
-import ./stages { Rates }
 import ./warnings { OutsideTable }
 
 fn number<D: Decimal>(value: D) -> Text { value.text().without_trailing_zeros() }

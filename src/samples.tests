@@ -1,8 +1,10 @@
 // Values that the tests of several modules share.
 import ./braking { Row, Table }
+import ./driving { Driving, Rates }
 import ./line { Line }
+import ./stations { Station, Stations }
 import ./train { Train }
-import ./units { Gradient, Length, Speed }
+import ./units { Distance, Dwell, Gradient, Length, Rate, Speed }
 
 pub fn sample_table() -> Table {
   var braking = Table.new([-20, -10, 0, 10])
@@ -23,3 +25,17 @@ pub fn line_of(blocks: [(Length, Gradient, Speed)]) -> Line {
 }
 
 pub fn sample_train() -> Train { Train { length: 200, braking: sample_table() } }
+
+// Takes each stop's position and dwell.
+pub fn driving_of(
+  acceleration: Rate,
+  deceleration: Rate,
+  stops: [(Distance, Dwell)] = [],
+) -> Driving {
+  var stations = Stations.new()
+  for (position, dwell) in stops {
+    stations.add(Station { name: "{position}", position, dwell })
+  }
+
+  Driving { rates: Rates { acceleration, deceleration }, stations }
+}

@@ -1,9 +1,8 @@
 // Times a train over a piece of track with one speed limit. It accelerates, holds its speed and
 // then slows, and any of the three may take no time. Speeds are only ever rounded down, so what's
 // timed is a way of driving that's really possible, and the fastest train takes no longer.
+import ./driving { Rates }
 import ./units { Rate }
-
-pub data Rates { acceleration: Rate, deceleration: Rate }
 
 // A speed in millimetres an hour, up to 1,000 km/h. At the gentlest rate, a train gains one of
 // these in 28 microseconds, so rounding to them costs far less than a hundredth of a second.
