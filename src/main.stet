@@ -1,4 +1,5 @@
-// headway LINE TRAIN --sighting SECONDS --overlap METRES [--acceleration A --deceleration D]
+// headway LINE TRAIN --sighting SECONDS --overlap METRES
+//   [--acceleration A --deceleration D [--stations FILE]]
 import cli
 import io
 import system
@@ -19,9 +20,12 @@ data Options {
   overlap: Distance,    // how much track is kept clear beyond a signal
   acceleration: Rate?,  // the train's gentlest acceleration on the line, in m/s²
   deceleration: Rate?,  // its gentlest slowing for a stop or a lower speed, in m/s²
+  stations: cli.File?,  // CSV with the columns station,signal,distance_m,dwell_s
 }
   where acceleration is none or deceleration is not none, "--acceleration needs --deceleration",
-    deceleration is none or acceleration is not none, "--deceleration needs --acceleration"
+    deceleration is none or acceleration is not none, "--deceleration needs --acceleration",
+    stations is none or acceleration is not none,
+    "--stations needs --acceleration and --deceleration"
 
 Options is cli.Cli {
   line as "LINE",
@@ -29,7 +33,8 @@ Options is cli.Cli {
   sighting as "--sighting SECONDS",
   overlap as "--overlap METRES",
   acceleration as "--acceleration A",
-  deceleration as "--deceleration D"
+  deceleration as "--deceleration D",
+  stations as "--stations FILE"
 }
 
 fn Options.rates(self) -> Rates? {
@@ -54,7 +59,7 @@ fn read_file<T: Owned>(file: cli.File, parse: fn(Str) -> T fails input.Mistake) 
 
 fn run(options: Options) {
   // The report is of a plan for the line and the train that were read, and the given margins.
-  claim before report.text(line, plan, _) {
+  claim before report.text(line, plan, _, _) {
     any headways.plan(planned_line, train, margins, _) returned planned {
       planned_line == line
         and planned == plan
@@ -76,8 +81,14 @@ fn run(options: Options) {
 
   line = read_file(options.line, input.read_line)
   train = read_file(options.train, input.read_train)
+  stations = if options.stations is some(file) {
+    read_file(file, text => input.read_stations(text, line))
+  } else {
+    Stations.new()
+  }
+
   margins = Margins { sighting: options.sighting, overlap: options.overlap }
-  driving = options.rates().map(rates => Driving { rates, stations: Stations.new() })
+  driving = options.rates().map(rates => Driving { rates, stations })
   plan = headways.plan(line, train, margins, driving) catch e {
     fail Failure.refused(match e {
       warnings.OutsideTable(problem) => report.outside_table(problem, train.braking)
@@ -86,7 +97,8 @@ fn run(options: Options) {
     })
   }
 
-  io.with_stdout(print => print(report.text(line, plan, options.rates()))) catch e {
+  lists_calls = options.stations is not none
+  io.with_stdout(print => print(report.text(line, plan, driving, lists_calls))) catch e {
     fail Failure.write_failed("the output is incomplete: {e.text()}")
   }
 }

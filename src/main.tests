@@ -6,6 +6,8 @@ import ./worlds { AnyWorld, World, decimal }
 const example_line: Str = embed "../examples/line.csv"
 const example_train: Str = embed "../examples/train.csv"
 const example_report: Str = embed "../examples/report.txt"
+const example_stations: Str = embed "../examples/stations.csv"
+const example_report_with_stations: Str = embed "../examples/report_with_stations.txt"
 
 const usual = "line.csv train.csv --sighting 8 --overlap 180"
 const header = "signal,length_m,gradient_permille,speed_kmh\n"
@@ -276,6 +278,139 @@ test "a block above 1,000 km/h is refused only with rates" with scenarios {
       1,
       "block B: the speed of 1000.001 km/h is above the 1000 km/h that's allowed with rates",
     )
+  })
+}
+
+fn run_stations(options: Str, stations: Str) -> CommandResult {
+  write_file("stations.csv", "station,signal,distance_m,dwell_s\n{stations}")
+  run_command("{options} --stations stations.csv")
+}
+
+test "the example's report with a station" with scenarios {
+  with_example(() => {
+    write_file("stations.csv", example_stations)
+    expect run_command("{with_rates} --stations stations.csv")
+      == CommandResult { stdout: example_report_with_stations }
+  })
+}
+
+test "a stop at a signal counts toward the runs before it, and not that signal's" with scenarios {
+  with_example(() => {
+    set_train_length("120")
+    blocks = """
+      A,600,0,80
+      B,700,0,80
+      C,650,-5,80
+      D,300,0,40
+      E,700,0,80
+      F,650,0,80
+      G,700,0,80
+      H,700,0,80
+      """
+    write_file("line.csv", "{header}{blocks}")
+    options = "line.csv train.csv --sighting 6 --overlap 50 --acceleration 0.9 --deceleration 0.75"
+    stations = "Mill Lane,A,160,20.5\nQuay,C,200,0\nMarket,C,650,30.5\nPark,E,100,25"
+    expect run_stations(options, stations) == reported_with(
+      "0.9",
+      "0.75",
+      """
+        Signal  Warning from     Stops by  Stopping distance      Waits for  Calls at               Run   Lost  Headway
+        A       before the line  -         -                      B          Mill Lane           1470 m   53 s    126 s  provisional
+        B       A (provisional)  B         460 m (80 km/h, 0‰)    C          Quay, Market        1520 m   78 s    161 s
+        C       B                C         460 m (80 km/h, 0‰)    E          Quay, Market, Park  1820 m  122 s    229 s  longest
+        D       C                D         530 m (80 km/h, -10‰)  E          Park                1170 m   50 s    128 s
+        E       C                D         530 m (80 km/h, -10‰)  F          Park                1520 m   44 s    124 s
+        F       E                F         460 m (80 km/h, 0‰)    G          -                   1520 m    0 s     75 s
+        G       F                G         460 m (80 km/h, 0‰)    H          -                   1570 m    0 s     77 s  provisional
+        H       G                H         460 m (80 km/h, 0‰)    H          -                    870 m    0 s     46 s  provisional
+
+        Line headway: 229 s
+        Trains an hour: 15
+        Limiting block: E, which holds signal C
+        """,
+    )
+  })
+}
+
+// Sets up a level line at 20 m/s, from which the train stops in 500 m, and returns its options.
+fn level_line(lengths: [Int]) -> Text {
+  set_train_length("100")
+  var text = Text(header)
+  for index, length in lengths { text.add("{Char(u8('A' + index))},{length},0,72\n") }
+  write_file("line.csv", text)
+  "line.csv train.csv --sighting 5 --overlap 100 --acceleration 0.5 --deceleration 0.4"
+}
+
+test "a dwell counts at the very end of a run, but not a metre past it" with scenarios {
+  with_example(() => {
+    outcome = run_stations(level_line([500; 10]), "Ford,D,200,30.3\nGreen,F,201,30")
+    expect outcome == reported_with(
+      "0.5",
+      "0.4",
+      """
+        Signal  Warning from     Stops by  Stopping distance    Waits for  Calls at     Run  Lost  Headway
+        A       before the line  -         -                    B          -         1200 m   0 s     65 s  provisional
+        B       A (provisional)  B         460 m (80 km/h, 0‰)  C          Ford      1200 m  56 s    121 s
+        C       B                C         460 m (80 km/h, 0‰)  D          Ford      1200 m  76 s    141 s
+        D       C                D         460 m (80 km/h, 0‰)  E          Ford      1200 m  95 s    160 s  longest
+        E       D                E         460 m (80 km/h, 0‰)  F          Green     1200 m  76 s    141 s
+        F       E                F         460 m (80 km/h, 0‰)  G          Green     1200 m  72 s    137 s
+        G       F                G         460 m (80 km/h, 0‰)  H          -         1200 m   1 s     66 s
+        H       G                H         460 m (80 km/h, 0‰)  I          -         1200 m   0 s     65 s  provisional
+        I       H                I         460 m (80 km/h, 0‰)  J          -         1200 m   0 s     65 s  provisional
+        J       I                J         460 m (80 km/h, 0‰)  J          -          700 m   0 s     40 s  provisional
+
+        Line headway: 160 s
+        Trains an hour: 22
+        Limiting block: E, which holds signal D
+        """,
+    )
+  })
+}
+
+test "with rates, a run that's just far enough from both ends isn't provisional" with scenarios {
+  with_example(() => {
+    outcome = run_stations(level_line([500, 500, 500, 500, 500, 700]), "")
+    expect outcome == reported_with(
+      "0.5",
+      "0.4",
+      """
+        Signal  Warning from     Stops by  Stopping distance    Waits for  Calls at     Run  Lost  Headway
+        A       before the line  -         -                    B          -         1200 m   0 s     65 s  provisional
+        B       A (provisional)  B         460 m (80 km/h, 0‰)  C          -         1200 m   0 s     65 s
+        C       B                C         460 m (80 km/h, 0‰)  D          -         1200 m   0 s     65 s
+        D       C                D         460 m (80 km/h, 0‰)  E          -         1200 m   0 s     65 s
+        E       D                E         460 m (80 km/h, 0‰)  F          -         1400 m   0 s     75 s  longest, provisional
+        F       E                F         460 m (80 km/h, 0‰)  F          -          900 m   0 s     50 s  provisional
+
+        Line headway: 75 s (provisional)
+        Trains an hour: 48 (provisional)
+        Limiting block: F, which holds signal E
+        """,
+    )
+  })
+}
+
+test "a mistake in the stations names their file and line" with scenarios {
+  with_example(() => {
+    expect run_stations(with_rates, "Ashby,S9,800.001,45\n") == stopped(
+      1,
+      "stations.csv:2: the distance has to be above 0, and at most the block's length of 800 m",
+    )
+    expect run_stations(with_rates, "Ashby,S9,780,45\nBrook,S9,780,30\n")
+      == stopped(1, "stations.csv:3: each stop has to be further along than the one before")
+    expect run_command("{with_rates} --stations x") == stopped(2, "x: no such file or folder")
+  })
+}
+
+test "stations need both rates" with scenarios {
+  with_example(() => {
+    expect run_stations(usual, "Ashby,S9,780,45\n")
+      == stopped(2, "--stations needs --acceleration and --deceleration (see --help)")
+    expect run_stations("{usual} --acceleration 1", "")
+      == stopped(2, "--acceleration needs --deceleration (see --help)")
+    expect run_stations("{usual} --deceleration 1", "")
+      == stopped(2, "--deceleration needs --acceleration (see --help)")
   })
 }
 

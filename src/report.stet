@@ -2,9 +2,10 @@
 import unicode
 import ./braking { Entry, Table }
 import ./course { TooFast }
-import ./driving { Rates }
+import ./driving { Driving, Rates }
 import ./headways { Plan }
 import ./line { Line }
+import ./stations { Station }
 import ./warnings { OutsideTable }
 
 fn number<D: Decimal>(value: D) -> Text { value.text().without_trailing_zeros() }
@@ -17,7 +18,17 @@ fn caveat(is_provisional: Bool) -> Str {
   if is_provisional { " (provisional)" } else { "" }
 }
 
-fn signal_row(line: Line, plan: Plan, rates: Rates?, index: Size) -> List<Text> {
+fn calls_text(calls: [Station]) -> Text {
+  if calls.is_empty() { "-" } else { calls.map(station => station.name).join(", ") }
+}
+
+fn signal_row(
+  line: Line,
+  plan: Plan,
+  driving: Driving?,
+  lists_calls: Bool,
+  index: Size,
+) -> List<Text> {
   signal = plan.signals[index]
   var row: List<Text> = [line.blocks[index].signal]
   if signal.warning is some(stop) {
@@ -33,8 +44,13 @@ fn signal_row(line: Line, plan: Plan, rates: Rates?, index: Size) -> List<Text> 
   if signal.is_headway_provisional { notes.push("provisional") }
 
   row.push(line.blocks[signal.waits_for].signal)
+  if lists_calls and driving is some(given) {
+    start = line.blocks[index].start
+    row.push(calls_text(given.stations.during(start, start + signal.run)))
+  }
+
   row.push("{number(signal.run)} m")
-  if rates is not none { row.push("{signal.lost} s") }
+  if driving is not none { row.push("{signal.lost} s") }
   row.push("{signal.headway} s")
   if not notes.is_empty() { row.push(notes.join(", ")) }
   row
@@ -74,15 +90,23 @@ fn driving_note(rates: Rates?) -> Text {
   }
 }
 
-pub fn text(line: Line, plan: Plan, rates: Rates?) -> Text {
-  names: List<Text> = ["Signal", "Warning from", "Stops by", "Stopping distance", "Waits for"]
-  figures: List<Text> = if rates is none { ["Run", "Headway"] } else { ["Run", "Lost", "Headway"] }
+pub fn text(line: Line, plan: Plan, driving: Driving?, lists_calls: Bool) -> Text {
+  var names: List<Text> = ["Signal", "Warning from", "Stops by", "Stopping distance", "Waits for"]
+  if lists_calls and driving is not none { names.push("Calls at") }
+  figures: List<Text> = if driving is none {
+    ["Run", "Headway"]
+  } else {
+    ["Run", "Lost", "Headway"]
+  }
+
   var rows: List<List<Text>> = [names + figures]
-  for index in 0..plan.signals.size { rows.push(signal_row(line, plan, rates, index)) }
+  for index in 0..plan.signals.size {
+    rows.push(signal_row(line, plan, driving, lists_calls, index))
+  }
 
   alignment = names.map(_ => unicode.Align.left) + figures.map(_ => unicode.Align.right)
   signals = unicode.format_table(rows, alignment)
-  "{signals}\n{summary(line, plan)}\n\n{provisional_note}\n\n{driving_note(rates)}\n"
+  "{signals}\n{summary(line, plan)}\n\n{provisional_note}\n\n{driving_note(driving?.rates)}\n"
 }
 
 pub fn outside_table(problem: OutsideTable, braking_table: Table) -> Text {

@@ -22,6 +22,10 @@ examples=$(dirname "$0")/../examples
 expect_exit 0 "$PROGRAM" "$examples/line.csv" "$examples/train.csv" --sighting 8 --overlap 180
 diff "$examples/report.txt" out
 
+expect_exit 0 "$PROGRAM" "$examples/line.csv" "$examples/train.csv" --sighting 8 --overlap 180 \
+  --acceleration 0.5 --deceleration 0.6 --stations "$examples/stations.csv"
+diff "$examples/report_with_stations.txt" out
+
 expect_exit 1 "$PROGRAM" "$examples/train.csv" "$examples/line.csv" --sighting 8 --overlap 180
 expect_text err 'the first row has to be'
 

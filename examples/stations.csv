@@ -1,0 +1,2 @@
+station,signal,distance_m,dwell_s
+Ashby,S9,780,45
