@@ -427,7 +427,19 @@ fn single_spaced(row: Str) -> Text { row.words().list().join(" ") }
 fn run_world(world: World) -> CommandResult {
   write_file("line.csv", world.line_file())
   write_file("train.csv", world.train_file())
+  write_file("stations.csv", world.stations_file())
   run_command("line.csv train.csv {world.options()}")
+}
+
+// Returns the report's rows for the signals, or nothing if the line was refused.
+fn signal_rows(report: Str) -> List<Text> {
+  report.lines().filter(row => row.contains(" m ")).map(row => Text(row))
+}
+
+fn headway_in(row: Str) -> Int {
+  words = row.words().list()
+  unit = words.find_last_where(word => word == "s") else panic("it has a headway")
+  words[unit - 1].to_int() else panic("it's a number")
 }
 
 test "the report matches a slow model" (drawn: AnyWorld, pick: u8) with scenarios {
@@ -441,6 +453,27 @@ test "the report matches a slow model" (drawn: AnyWorld, pick: u8) with scenario
       outcome = run_world(world)
       expect outcome.exit_code == 0
       expect outcome.stdout.lines()[1..].map(single_spaced) == model.expected_lines(world)
+    }
+  })
+}
+
+test "with rates and stations, the report matches a slow model" (
+  drawn: AnyWorld,
+  seed: u64,
+  pick: u8,
+) with scenarios {
+  with_example(() => {
+    driven = drawn.world().with_driving(seed)
+    if model.refusal(driven) is some(message) {
+      expect run_world(driven) == stopped(1, message)
+      return
+    }
+
+    for world in model.with_close_calls(driven, pick) {
+      outcome = run_world(world)
+      expect outcome.exit_code == 0
+      printed = signal_rows(outcome.stdout).map(row => headway_in(row))
+      expect outcome.stdout.lines()[1..].map(single_spaced) == model.expected_lines(world, printed)
     }
   })
 }

@@ -1,13 +1,12 @@
 // A slow model of the whole command, which shares no code with it. It moves a train along the line
 // a step at a time, and tries each headway until the next train sees no warning.
 import big { Nat }
-import ./worlds { Cell, Section, World, decimal }
-
-fn start(world: World, signal: Int) -> Int { world.sections[..signal].sum(it => it.length) }
+import ./motion { Timing }
+import ./worlds { Cell, Driven, Section, World, decimal }
 
 // Returns where the leading train's head is when a block becomes free.
 fn freed_at(world: World, block: Int) -> Int {
-  start(world, block + 1) + world.overlap + world.train_length
+  world.start(block + 1) + world.overlap + world.train_length
 }
 
 // Returns the sections that the train touches as its head runs between two points.
@@ -15,8 +14,8 @@ fn touched(world: World, from: Int, to: Int) -> List<Section> {
   var met = List<Section>()
   for index, section in world.sections {
     is_left =
-      index + 1 < world.sections.size and start(world, index + 1) <= from - world.train_length
-    if start(world, index) < to and not is_left { met.push(section) }
+      index + 1 < world.sections.size and world.start(index + 1) <= from - world.train_length
+    if world.start(index) < to and not is_left { met.push(section) }
   }
 
   met
@@ -24,7 +23,7 @@ fn touched(world: World, from: Int, to: Int) -> List<Section> {
 
 // Returns the mildest cell of the table for conditions no better than any that are met.
 fn cell_between(world: World, from: Int, to: Int) -> Cell {
-  met = touched(world, start(world, from), start(world, to))
+  met = touched(world, world.start(from), world.start(to))
   world.cells
       .filter(cell => met.all(it => it.speed <= cell.speed and it.gradient >= cell.gradient))
       .min_by(cell => (cell.distance, cell.speed, -cell.gradient))
@@ -35,7 +34,7 @@ fn cell_between(world: World, from: Int, to: Int) -> Cell {
 fn warning(world: World, signal: Int) -> (Int, Int)? {
   for from in reverse 0..signal {
     for to in from + 1..=signal {
-      room = start(world, to) - start(world, from)
+      room = world.start(to) - world.start(from)
       if cell_between(world, from, to).distance <= room { return (from, to) }
     }
   }
@@ -48,11 +47,11 @@ data Step { length: Int, speed: Int }
 // Returns the run from a signal until a block is free. A step ends as either end of the train
 // passes a signal.
 fn steps(world: World, signal: Int, block: Int) -> List<Step> {
-  from = start(world, signal)
+  from = world.start(signal)
   to = freed_at(world, block)
   var marks: List<Int> = [from, to]
   for index in 0..world.sections.size {
-    marks.extend([start(world, index), start(world, index) + world.train_length])
+    marks.extend([world.start(index), world.start(index) + world.train_length])
   }
 
   marks.retain(mark => from <= mark <= to)
@@ -75,9 +74,28 @@ fn milliseconds(world: World, signal: Int, block: Int) -> Int {
   total
 }
 
-// Whether that run takes no longer than `limit` milliseconds. Its time is added up as a fraction,
-// so nothing is rounded.
+fn timing(world: World, driven: Driven, signal: Int, block: Int) -> Timing {
+  motion.timing(world, driven, world.start(signal), freed_at(world, block))
+}
+
+// Returns the least and the most whole milliseconds that the run may be taken as, with rates.
+fn allowed_milliseconds(world: World, driven: Driven, signal: Int, block: Int) -> (Int, Int) {
+  exact = timing(world, driven, signal, block)
+  if exact.slopes == [0.0] {
+    return (milliseconds(world, signal, block), milliseconds(world, signal, block))
+  }
+
+  least = ((exact.seconds - motion.precision) * 1000.0).ceil().to_int() else panic("it's finite")
+  (least, least + 10 * exact.slopes.size)
+}
+
+// Whether that run takes no longer than `limit` milliseconds. Without rates, its time is added up
+// as a fraction, so nothing is rounded.
 pub fn is_freed_within(world: World, signal: Int, block: Int, limit: Int) -> Bool {
+  if world.driven is some(driven) {
+    return timing(world, driven, signal, block).seconds - motion.precision <= F64(limit) / 1000.0
+  }
+
   var numerator = Nat.zero(), denominator = nat(1)
   for step in steps(world, signal, block) {
     numerator = numerator.mul(nat(step.speed)).add(denominator.mul(nat(step.length * 3600)))
@@ -129,8 +147,14 @@ fn outside(what: Str, value: Int, listed: [Int], unit: Str) -> Text? {
 pub fn with_close_calls(world: World, pick: u8) -> List<World> {
   signal = Int(pick) % world.sections.size
   block = watched(all_warnings(world), signal).max() else panic("it watches its own")
-  sighting = (-milliseconds(world, signal, block)).floor_mod(1000)
-  [world, World { ..world, sighting }, World { ..world, sighting: sighting + 1 }]
+  (least, most) = if world.driven is some(driven) {
+    allowed_milliseconds(world, driven, signal, block)
+  } else {
+    (milliseconds(world, signal, block), milliseconds(world, signal, block))
+  }
+
+  (just_on, just_over) = ((-most).floor_mod(1000), (-least).floor_mod(1000) + 1)
+  [world, World { ..world, sighting: just_on }, World { ..world, sighting: just_over }]
 }
 
 const provisional_note = """
@@ -155,8 +179,22 @@ pub fn closing_note_with(acceleration: Str, deceleration: Str) -> Text {
     """
 }
 
-// Returns all of the report after its headings, with one space between words.
-pub fn expected_lines(world: World) -> List<Text> {
+// Whether `room` millimetres are too few to get between rest and the line's highest speed.
+fn is_too_near(world: World, room: Int, rate: Int) -> Bool {
+  highest = world.sections.map(it => it.speed).max() else panic("there's a block")
+  room * 2 * rate * 36 * 36 < highest * highest * 10 * 10
+}
+
+// Returns the report's cell for the stations of a run, and a space, if it has that column.
+fn calls_cell(world: World, signal: Int, block: Int) -> Text {
+  halts = world.driven?.halts else return ""
+  calls = halts.filter(it => world.start(signal) < world.position(it) <= freed_at(world, block))
+  if calls.is_empty() { "- " } else { "{calls.map(it => it.name).join(", ")} " }
+}
+
+// Returns all of the report after its headings, with one space between words. With rates, rounding
+// may leave a choice of headways, and then it takes the one that's nearest to the printed one.
+pub fn expected_lines(world: World, printed: [Int] = []) -> List<Text> {
   count = world.sections.size
   warnings = all_warnings(world)
   var headways = List<Int>(), last_blocks = List<Int>()
@@ -169,10 +207,27 @@ pub fn expected_lines(world: World) -> List<Text> {
     last_blocks.push(blocks[blocks.size - 1])
   }
 
+  instant = copy headways
+  if world.driven is some(driven) {
+    for signal, block in last_blocks {
+      (least, most) = allowed_milliseconds(world, driven, signal, block)
+      headways[signal] = printed[signal].clamp(
+        (world.sighting + least).ceil_div(1000),
+        (world.sighting + most).ceil_div(1000),
+      )
+    }
+  }
+
   longest = headways.max() else panic("there's a block")
-  is_near_start = List.filled_by(count, signal => start(world, signal) < world.train_length)
+  is_near_start = List.filled_by(count, signal => world.start(signal) < world.train_length)
   is_provisional = List.filled_by(count, signal => {
-    is_near_start[signal] or freed_at(world, last_blocks[signal]) > start(world, count)
+    room_ahead = world.start(count) - freed_at(world, last_blocks[signal])
+    if world.driven is some(driven) {
+      is_too_near(world, world.start(signal) - world.train_length, driven.acceleration)
+        or is_too_near(world, room_ahead, driven.deceleration)
+    } else {
+      is_near_start[signal] or room_ahead < 0
+    }
   })
 
   var lines = List<Text>()
@@ -186,7 +241,7 @@ pub fn expected_lines(world: World) -> List<Text> {
       "before the line - -"
     }
 
-    run = decimal(freed_at(world, block) - start(world, signal))
+    run = decimal(freed_at(world, block) - world.start(signal))
     notes = match (headways[signal] == longest, is_provisional[signal]) {
       (true, true) => " longest, provisional"
       (true, false) => " longest"
@@ -194,11 +249,19 @@ pub fn expected_lines(world: World) -> List<Text> {
       (false, false) => ""
     }
 
-    lines.push("S{signal} {stop} S{block} {run} m {headways[signal]} s{notes}")
+    calls = calls_cell(world, signal, block)
+    lost = if world.driven is none { "" } else { "{headways[signal] - instant[signal]} s " }
+    lines.push("S{signal} {stop} S{block} {calls}{run} m {lost}{headways[signal]} s{notes}")
   }
 
   limiting = headways.find(longest) else panic("it's one of them")
   caveat = if is_provisional[limiting] { " (provisional)" } else { "" }
+  note = if world.driven is some(driven) {
+    closing_note_with(decimal(driven.acceleration), decimal(driven.deceleration))
+  } else {
+    Text(closing_note)
+  }
+
   lines
     + [
       "",
@@ -207,5 +270,5 @@ pub fn expected_lines(world: World) -> List<Text> {
       "Limiting block: S{last_blocks[limiting]}, which holds signal S{limiting}",
       "",
     ]
-    + closing_note.lines().map(it => Text(it))
+    + note.lines().map(it => Text(it))
 }

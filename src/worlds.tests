@@ -77,13 +77,21 @@ pub data DrawnWorld {
 pub data Section { length: Int, gradient: Int, speed: Int }
 pub data Cell { speed: Int, gradient: Int, distance: Int }
 
+pub data Halt { name: Text, section: Int, distance: Int, dwell: Int }
+pub data Driven { acceleration: Int, deceleration: Int, halts: List<Halt>? }
+
 pub data World {
   sections: List<Section>,
   train_length: Int,
   cells: List<Cell>,  // in the order of the file
   overlap: Int,
   sighting: Int,
+  driven: Driven? = none,
 }
+
+pub fn World.start(self, section: Int) -> Int { @sections[..section].sum(it => it.length) }
+
+pub fn World.position(self, halt: Halt) -> Int { @start(halt.section) + halt.distance }
 
 // Speed, gradient and stopping distance.
 const usual_cells: List<(Int, Int, Int)> = [
@@ -228,6 +236,52 @@ fn even_gap(edit rng: Rng) -> DrawnGap {
   DrawnGap { steps: rng.below(7), nudge: even_nudge(edit rng) }
 }
 
+const round_rates: List<Int> = [10, 400, 500, 1000, 2000, 5000]
+
+fn even_rate(edit rng: Rng) -> Int {
+  if rng.below(2) == 0 { round_rates[rng.below(round_rates.size)] } else { 10 + rng.below(4991) }
+}
+
+// Stops are often at a signal or at the end of a run, or a millimetre from those or each other.
+fn World.even_distances(self, section: Section, edit rng: Rng) -> List<Int> {
+  var distances = List<Int>()
+  for _ in 0..max(rng.below(6) - 2, 0) {
+    near = match rng.below(5) {
+      0 => 0
+      1 => section.length
+      2 => @overlap + @train_length
+      3 => distances.last() else @train_length
+      else => rng.below(section.length)
+    }
+
+    distances.push(near + rng.below(3) - 1)
+  }
+
+  distances.retain(distance => 0 < distance <= section.length)
+  distances.sort()
+  distances.dedup()
+  distances
+}
+
+// Returns the world with rates, and usually with a stations' file.
+pub fn World.with_driving(self, seed: u64) -> World {
+  var rng = random.new(seed), halts = List<Halt>()
+  for index, section in @sections {
+    for distance in @even_distances(section, edit rng) {
+      dwell = [0, 30_000, 3_600_000, rng.below(90_000)][rng.below(4)]
+      halts.push(Halt { name: "P{halts.size}", section: index, distance, dwell })
+    }
+  }
+
+  driven = Driven {
+    acceleration: even_rate(edit rng),
+    deceleration: even_rate(edit rng),
+    halts: if rng.below(4) == 0 { none } else { halts },
+  }
+
+  World { ..self, driven }
+}
+
 // Writes a count of thousandths as a decimal, with no more places than it needs.
 pub fn decimal(thousandths: Int) -> Text {
   sign = if thousandths < 0 { "-" } else { "" }
@@ -256,6 +310,22 @@ pub fn World.train_file(self) -> Text {
   text
 }
 
+pub fn World.stations_file(self) -> Text {
+  var text = "station,signal,distance_m,dwell_s\n"
+  for it in @driven?.halts else [] {
+    text.add("{it.name},S{it.section},{decimal(it.distance)},{decimal(it.dwell)}\n")
+  }
+
+  text
+}
+
 pub fn World.options(self) -> Text {
-  "--sighting {decimal(@sighting)} --overlap {decimal(@overlap)}"
+  var text = "--sighting {decimal(@sighting)} --overlap {decimal(@overlap)}"
+  if @driven is some(driven) {
+    text.add(" --acceleration {decimal(driven.acceleration)}")
+    text.add(" --deceleration {decimal(driven.deceleration)}")
+    if driven.halts is not none { text.add(" --stations stations.csv") }
+  }
+
+  text
 }
