@@ -1,7 +1,7 @@
 // These tests run the real main on a simulated machine.
 import server/scenarios { CommandResult, run_command, start_command, write_file }
 import ./model
-import ./worlds { AnyWorld, World, decimal }
+import ./worlds { AnyWorld, Driven, World, decimal }
 
 const example_line: Str = embed "../examples/line.csv"
 const example_train: Str = embed "../examples/train.csv"
@@ -491,39 +491,49 @@ fn warned_from(row: Str) -> Int {
 }
 
 // This takes the report at its word, and knows nothing of how times are meant to be rounded.
-test "trains that follow as the report allows never sight a warning" (drawn: AnyWorld, pick: u8)
-    with scenarios {
-  with_example(() => {
-    if model.refusal(drawn.world()) is not none { return }
+fn check_following(drawn: World, pick: u8) {
+  if model.refusal(drawn) is not none { return }
 
-    for world in model.with_close_calls(drawn.world(), pick) {
-      report = run_world(world).stdout
-      line_headway = number_after(report, "Line headway:")
-      expect number_after(report, "Trains an hour:") * line_headway <= 3600
+  for world in model.with_close_calls(drawn, pick) {
+    report = run_world(world).stdout
+    line_headway = number_after(report, "Line headway:")
+    expect number_after(report, "Trains an hour:") * line_headway <= 3600
 
-      rows = report.lines()[1..world.sections.size + 1].map(single_spaced)
-      for signal, row in rows {
-        headway = row.cut_text(" s").0.cut_last(' ').1?.to_int() else panic("it has a headway")
-        expect headway <= line_headway
-        for block in signal..rows.size {
-          if warned_from(rows[block]) > signal { continue }
-          expect model.is_freed_within(world, signal, block, headway * 1000 - world.sighting)
-        }
+    rows = report.lines()[1..world.sections.size + 1].map(single_spaced)
+    for signal, row in rows {
+      headway = headway_in(row)
+      expect headway <= line_headway
+      for block in signal..rows.size {
+        if warned_from(rows[block]) > signal { continue }
+        expect model.is_freed_within(world, signal, block, headway * 1000 - world.sighting)
       }
     }
-  })
+  }
+}
+
+test "trains that follow as the report allows never sight a warning" (drawn: AnyWorld, pick: u8)
+    with scenarios {
+  with_example(() => check_following(drawn.world(), pick))
+}
+
+test "trains with rates and stops never sight a warning" (drawn: AnyWorld, seed: u64, pick: u8)
+    with scenarios {
+  with_example(() => check_following(drawn.world().with_driving(seed), pick))
+}
+
+fn cells_in(row: Str) -> List<Text> {
+  row.split_text("  ").map(cell => Text(cell.trim())).filter(cell => not cell.is_empty())
 }
 
 // `warned_from` is the number of the signal where the warning starts, if it's within the line.
-data Figures { headway: Text, is_headway_marked: Bool, warned_from: Int?, is_warning_marked: Bool }
+data Figures { headway: Int, is_headway_marked: Bool, warned_from: Int?, is_warning_marked: Bool }
 
 // Returns what the report says of each signal, or nothing if the line is refused.
 fn figures(world: World) -> List<Figures> {
-  report = run_world(world).stdout
-  report.lines().filter(row => row.contains(" m ")).map(row => {
-    cells = row.split_text("  ").map(cell => cell.trim()).filter(cell => not cell.is_empty())
+  signal_rows(run_world(world).stdout).map(row => {
+    cells = cells_in(row)
     Figures {
-      headway: cells[6],
+      headway: headway_in(row),
       is_headway_marked: row.ends_with("provisional"),
       warned_from: cells[1].cut(' ').0.strip_prefix("S")?.to_int(),
       is_warning_marked: cells[1].ends_with("(provisional)"),
@@ -532,22 +542,60 @@ fn figures(world: World) -> List<Figures> {
 }
 
 // This too takes the report at its word, and knows nothing of which figures are meant to be marked.
+fn check_cuts(world: World) {
+  if model.refusal(world) is not none { return }
+
+  whole = figures(world)
+  expect whole.size == world.sections.size
+  for end in 1..=world.sections.size {
+    for first in 0..end {
+      for index, part in figures(world.cut(first, end)) {
+        if not part.is_headway_marked { expect whole[first + index].headway == part.headway }
+        if part.warned_from is some(from) and not part.is_warning_marked {
+          expect whole[first + index].warned_from == first + from
+        }
+      }
+    }
+  }
+}
+
 test "more blocks at either end change only what's marked as provisional" (drawn: AnyWorld)
     with scenarios {
-  with_example(() => {
-    world = drawn.world()
-    if model.refusal(world) is not none { return }
+  with_example(() => check_cuts(drawn.world()))
+}
 
-    whole = figures(world)
-    expect whole.size == world.sections.size
-    for end in 1..=world.sections.size {
-      for first in 0..end {
-        for index, part in figures(World { ..world, sections: world.sections[first..end] }) {
-          if not part.is_headway_marked { expect whole[first + index].headway == part.headway }
-          if part.warned_from is some(from) and not part.is_warning_marked {
-            expect whole[first + index].warned_from == first + from
-          }
-        }
+test "with rates, more blocks and stations change only what's provisional" (
+  drawn: AnyWorld,
+  seed: u64,
+) with scenarios {
+  with_example(() => check_cuts(drawn.world().with_driving(seed)))
+}
+
+// Returns a row's cells about the warning, the block that's waited for and the run.
+fn untimed_cells(row: Str) -> List<Text> {
+  cells = cells_in(row)
+  cells[..5] + cells.filter(cell => cell.ends_with(" m"))
+}
+
+test "rates and each further stop never shorten a headway, or change a warning or a run" (
+  drawn: AnyWorld,
+  seed: u64,
+  pick: u8,
+) with scenarios {
+  with_example(() => {
+    if model.refusal(drawn.world()) is not none { return }
+
+    // The sighting times put a headway without rates just on a second, and just over it.
+    for world in model.with_close_calls(drawn.world(), pick) {
+      driven = world.with_driving(seed).driven else panic("it has rates")
+      halts = driven.halts else []
+      var before = signal_rows(run_world(world).stdout)
+      for count in 0..=halts.size {
+        more = World { ..world, driven: Driven { ..driven, halts: copy halts[..count] } }
+        after = signal_rows(run_world(more).stdout)
+        expect after.map(row => untimed_cells(row)) == before.map(row => untimed_cells(row))
+        for signal, row in after { expect headway_in(row) >= headway_in(before[signal]) }
+        before = after
       }
     }
   })

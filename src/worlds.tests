@@ -282,6 +282,17 @@ pub fn World.with_driving(self, seed: u64) -> World {
   World { ..self, driven }
 }
 
+// Returns the world with only some of its sections, and the stops that are in those.
+pub fn World.cut(self, first: Int, end: Int) -> World {
+  var part = World { ..self, sections: @sections[first..end] }
+  if edit part.driven is some(driven) and edit driven.halts is some(halts) {
+    halts.retain(halt => first <= halt.section < end)
+    for edit halt in halts { halt.section -= first }
+  }
+
+  part
+}
+
 // Writes a count of thousandths as a decimal, with no more places than it needs.
 pub fn decimal(thousandths: Int) -> Text {
   sign = if thousandths < 0 { "-" } else { "" }
