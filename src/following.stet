@@ -8,25 +8,27 @@ import ./train { Train }
 // The second train makes the same journey as the first, `gap` ticks later.
 spec data Traffic { line: Line, train: Train, margins: Margins, journey: Journey, gap: Int }
 
-// Returns when the first train's head reaches a position, in ticks. The journey goes on for as long
+// Returns when the first train's head leaves a position, in ticks. The journey goes on for as long
 // as the train can affect a signal.
-spec fn Traffic.arrival(self, millimetres: Int) -> Int { @journey.arrivals.get(millimetres) else 0 }
+spec fn Traffic.departure(self, millimetres: Int) -> Int {
+  @journey.departures.get(millimetres) else 0
+}
 
 spec fn Traffic.runs_through(self) -> Bool {
   @journey.keeps_up(@line, @train.length) and every block in @line.blocks {
-    block.end.units + @margins.overlap.units + @train.length.units < @journey.arrivals.size
+    block.end.units + @margins.overlap.units + @train.length.units < @journey.departures.size
   }
 }
 
 // Whether the first train's tail has cleared the overlap past the end of the block.
 spec fn Traffic.is_free(self, block: Block, now: Int) -> Bool {
   tail = block.end.units + @margins.overlap.units
-  @arrival(tail + @train.length.units) <= now
+  @departure(tail + @train.length.units) <= now
 }
 
 // Whether the second train is within the sighting time of the block's signal.
 spec fn Traffic.is_sighting(self, block: Block, now: Int) -> Bool {
-  ticks_left = @arrival(block.start.units) + @gap - now
+  ticks_left = @departure(block.start.units) + @gap - now
   0 <= ticks_left * 1000 <= @margins.sighting.units * @journey.ticks_per_second
 }
 

@@ -76,7 +76,7 @@ pub spec fn is_enough(
   0 <= signal < line.blocks.size and 0 <= block < line.blocks.size and every journey: Journey {
     from = line.blocks[signal].start.units
     to = line.blocks[block].end.units + margins.overlap.units + train.length.units
-    if journey.keeps_up(line, train.length) and to < journey.arrivals.size {
+    if journey.keeps_up(line, train.length) and to < journey.departures.size {
       journey.runs_within(from, to, seconds * 1000 - margins.sighting.units)
     }
   }

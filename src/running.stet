@@ -103,7 +103,7 @@ pub fn time(line: Line, train_length: Length, from: Distance, to: Position) -> S
 
   // A train that keeps up with the line's speeds never takes longer.
   claim every journey: Journey {
-    if journey.keeps_up(line, train_length) and to.units < journey.arrivals.size {
+    if journey.keeps_up(line, train_length) and to.units < journey.departures.size {
       journey.runs_within(from.units, to.units, result.units)
     }
   } by {

@@ -4,24 +4,24 @@ part of running
 // As far as `head`, the train is at least as fast as the leg.
 proof fn keeps_pace(line: Line, train_length: Length, journey: Journey, leg: Leg, head: Int) {
   require journey.keeps_up(line, train_length), leg.keeps_to_speeds(line, train_length)
-  require 0 <= leg.from.units <= head <= leg.to.units < journey.arrivals.size
+  require 0 <= leg.from.units <= head <= leg.to.units < journey.departures.size
   decreases head
 
-  claim (journey.arrivals[head] - journey.arrivals[leg.from.units]) * leg.speed.units * 10
+  claim (journey.departures[head] - journey.departures[leg.from.units]) * leg.speed.units * 10
     <= (head - leg.from.units) * 36 * journey.ticks_per_second
 
   if head > leg.from.units {
     keeps_pace(line, train_length, journey, leg, head - 1)
 
     // The train keeps up with some block that it's in, and the leg is no faster than that block.
-    ticks = journey.arrivals[head] - journey.arrivals[head - 1]
+    ticks = journey.departures[head] - journey.departures[head - 1]
     prove ticks * leg.speed.units * 10 <= 36 * journey.ticks_per_second
   }
 }
 
 proof fn leg_takes_long_enough(line: Line, train_length: Length, journey: Journey, leg: Leg) {
   require journey.keeps_up(line, train_length), leg.keeps_to_speeds(line, train_length)
-  require 0 <= leg.from, leg.to.units < journey.arrivals.size
+  require 0 <= leg.from, leg.to.units < journey.departures.size
 
   claim journey.runs_within(leg.from.units, leg.to.units, leg.milliseconds())
 
@@ -33,7 +33,7 @@ proof fn leg_takes_long_enough(line: Line, train_length: Length, journey: Journe
 
 proof fn legs_take_long_enough(line: Line, train_length: Length, journey: Journey, run: [Leg]) {
   require journey.keeps_up(line, train_length), run.size > 0
-  require 0 <= run[0].from, run[run.size - 1].to.units < journey.arrivals.size
+  require 0 <= run[0].from, run[run.size - 1].to.units < journey.departures.size
   require every i in 1..run.size { run[i].from == run[i - 1].to }
   require every leg in run { leg.keeps_to_speeds(line, train_length) }
 
