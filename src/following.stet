@@ -1,12 +1,20 @@
 // States what a headway is for: that the second of two trains is never checked by the first. It
 // watches both at each moment, and doesn't say how a headway is worked out. None of this is built.
+import ./driving { Driving }
 import ./headways { Margins, Plan }
 import ./journeys { Journey }
 import ./line { Block, Line }
 import ./train { Train }
 
 // The second train makes the same journey as the first, `gap` ticks later.
-spec data Traffic { line: Line, train: Train, margins: Margins, journey: Journey, gap: Int }
+spec data Traffic {
+  line: Line,
+  train: Train,
+  margins: Margins,
+  driving: Driving?,
+  journey: Journey,
+  gap: Int,
+}
 
 // Returns when the first train's head leaves a position, in ticks. The journey goes on for as long
 // as the train can affect a signal.
@@ -15,7 +23,7 @@ spec fn Traffic.departure(self, millimetres: Int) -> Int {
 }
 
 spec fn Traffic.runs_through(self) -> Bool {
-  @journey.keeps_up(@line, @train.length) and every block in @line.blocks {
+  @journey.is_prompt(@line, @train.length, @driving) and every block in @line.blocks {
     block.end.units + @margins.overlap.units + @train.length.units < @journey.departures.size
   }
 }
@@ -45,7 +53,9 @@ spec fn Traffic.is_clear(self, plan: Plan, signal: Int, now: Int) -> Bool {
 pub proof fn a_following_train_never_sights_a_warning(traffic: Traffic, now: Int) {
   require traffic.runs_through()
 
-  claim if headways.plan(traffic.line, traffic.train, traffic.margins) returns plan {
+  claim if headways.plan(
+    traffic.line, traffic.train, traffic.margins, traffic.driving,
+  ) returns plan {
     line_headway = plan.signals[plan.limiting].headway
     if traffic.gap >= line_headway * traffic.journey.ticks_per_second {
       every signal, block in traffic.line.blocks {
@@ -55,7 +65,7 @@ pub proof fn a_following_train_never_sights_a_warning(traffic: Traffic, now: Int
   }
 
   // The proof takes each signal in turn. Its own headway is enough, and the line's is no shorter.
-  if headways.plan(traffic.line, traffic.train, traffic.margins) returns plan {
+  if headways.plan(traffic.line, traffic.train, traffic.margins, traffic.driving) returns plan {
     line_headway = plan.signals[plan.limiting].headway
     prove every signal, block in traffic.line.blocks {
       if traffic.gap >= line_headway * traffic.journey.ticks_per_second
@@ -74,7 +84,7 @@ pub proof fn a_following_train_never_sights_a_warning(traffic: Traffic, now: Int
 proof fn free_when_sighted(traffic: Traffic, signal: Int, waits_for: Int, headway: Int, now: Int) {
   require traffic.runs_through()
   require headways.is_enough(
-    headway, traffic.line, traffic.train, traffic.margins, signal, waits_for,
+    headway, traffic.line, traffic.train, traffic.margins, traffic.driving, signal, waits_for,
   )
   require traffic.gap >= headway * traffic.journey.ticks_per_second
   require traffic.is_sighting(traffic.line.blocks[signal], now)

@@ -63,20 +63,21 @@ fn free_at(line: Line, train: Train, margins: Margins, block: Size) -> Position 
   line.blocks[block].end + margins.overlap + train.length
 }
 
-// In that many seconds, less the sighting time, any train that keeps up with the line's speeds gets
+// In that many seconds, less the sighting time, any train that loses no time needlessly gets
 // from `signal` until its tail has cleared the overlap past `block`.
 pub spec fn is_enough(
   seconds: Int,
   line: Line,
   train: Train,
   margins: Margins,
+  driving: Driving?,
   signal: Int,
   block: Int,
 ) -> Bool {
   0 <= signal < line.blocks.size and 0 <= block < line.blocks.size and every journey: Journey {
     from = line.blocks[signal].start.units
     to = line.blocks[block].end.units + margins.overlap.units + train.length.units
-    if journey.keeps_up(line, train.length) and to < journey.departures.size {
+    if journey.is_prompt(line, train.length, driving) and to < journey.departures.size {
       journey.runs_within(from, to, seconds * 1000 - margins.sighting.units)
     }
   }
@@ -89,7 +90,7 @@ fn headway(line: Line, train: Train, margins: Margins, signal: Size, block: Size
   spec running_time = running.time(line, train.length, start, free_at(line, train, margins, block))
   claim result * 1000 >= margins.sighting.units + running_time.units
   claim (result - 1) * 1000 < margins.sighting.units + running_time.units
-  claim is_enough(result, line, train, margins, signal, block)
+  claim is_enough(result, line, train, margins, none, signal, block)
 
   from = line.blocks[signal].start
   to = free_at(line, train, margins, block)
@@ -99,6 +100,20 @@ fn headway(line: Line, train: Train, margins: Margins, signal: Size, block: Size
 // Returns the seconds that a run on the course adds to a headway that took its changes of speed as
 // instant. That one is rounded more coarsely, so it can be the longer, and then it stands.
 fn lost_time(course: Course, margins: Margins, from: Distance, to: Position, instant: Int) -> Int {
+  proved require from < to, instant > 0
+
+  spec needed = margins.sighting.units * 1_000_000 + course.nanoseconds(from, to)
+  claim never panics
+  claim result >= 0 and (instant + result) * 1_000_000_000 >= needed
+  claim result == 0 or (instant + result - 1) * 1_000_000_000 < needed
+
+  claim every journey: Journey {
+    if journey.is_never_beaten(course.line, course.train_length, course.driving)
+        and to.units < journey.departures.size {
+      journey.runs_within(from.units, to.units, (instant + result) * 1000 - margins.sighting.units)
+    }
+  }
+
   nanoseconds = margins.sighting.units * 1_000_000 + course.nanoseconds(from, to)
   seconds = Int(nanoseconds.div_round(1_000_000_000, :ceiling) else never)
   max(seconds, instant) - instant
@@ -108,9 +123,12 @@ pub fn plan(line: Line, train: Train, margins: Margins, driving: Driving? = none
   claim never panics
   claim terminates
 
-  // A line is accepted just if it's within the table, and has room for a stop.
+  // A line is accepted just if it's within the table, has room for a stop, and isn't too fast for
+  // rates.
   claim succeeds
-    == (warnings.is_within_table(line, train) and any stop: Stop { stop.is_safe(line, train) })
+    == (warnings.is_within_table(line, train)
+      and (any stop: Stop { stop.is_safe(line, train) })
+      and (driving is none or every block in line.blocks { block.speed <= 1000 }))
   claim if succeeds {
     result.signals.size == line.blocks.size and every index, signal in result.signals {
       if signal.warning is some(stop) { stop.to <= index and stop.is_safe(line, train) }
@@ -121,6 +139,12 @@ pub fn plan(line: Line, train: Train, margins: Margins, driving: Driving? = none
     every index, signal in result.signals {
       warnings.is_nearest(signal.warning, line, train, index)
     }
+  }
+
+  // The warnings come from the line and the train alone.
+  claim if succeeds {
+    warnings.find(line, train) returns stops
+      and every index, signal in result.signals { signal.warning == stops[index] }
   }
 
   // No signal is clear while a block that holds it is occupied, and it waits for no other.
@@ -141,19 +165,29 @@ pub fn plan(line: Line, train: Train, margins: Margins, driving: Driving? = none
 
   claim if succeeds {
     every index, signal in result.signals {
-      is_enough(signal.headway, line, train, margins, index, signal.waits_for)
+      is_enough(signal.headway, line, train, margins, driving, index, signal.waits_for)
     }
   }
 
   // A run ends as the tail clears the overlap. It's provisional if the tail begins it before the
-  // line, or the head ends it after the line.
+  // line, or the head ends it after the line. With rates, it needs room at both ends as well.
   claim if succeeds {
     every index, signal in result.signals {
       head = line.blocks[index].start + signal.run
       head - train.length == line.blocks[signal.waits_for].end + margins.overlap
         and signal.is_headway_provisional
-          == (line.blocks[index].start - train.length < 0
-            or line.blocks.all(block => block.end < head))
+          == if driving is some(given) {
+            course.lacks_room(
+              line,
+              train.length,
+              given.rates,
+              line.blocks[index].start.units,
+              head.units,
+            )
+          } else {
+            line.blocks[index].start - train.length < 0
+              or line.blocks.all(block => block.end < head)
+          }
     }
   }
 
@@ -165,10 +199,25 @@ pub fn plan(line: Line, train: Train, margins: Margins, driving: Driving? = none
     }
   }
 
+  // Time is lost only with rates, and then it's that of the signal's own run.
+  claim if succeeds {
+    every signal in result.signals {
+      signal.lost >= 0 and (signal.lost == 0 or driving is not none)
+    }
+  }
+
+  claim if succeeds and driving is some(given) {
+    Course.new(line, train.length, given) returns route and every index, signal in result.signals {
+      free = free_at(line, train, margins, signal.waits_for)
+      instant = headway(line, train, margins, index, signal.waits_for)
+      signal.lost == lost_time(route, margins, line.blocks[index].start, free, instant)
+    }
+  }
+
   // The line's headway is enough for every signal.
   claim if succeeds {
     result.limiting < result.signals.size and every index, signal in result.signals {
-      signal.headway == headway(line, train, margins, index, signal.waits_for)
+      signal.headway == headway(line, train, margins, index, signal.waits_for) + signal.lost
         and 0 < signal.headway <= result.signals[result.limiting].headway
     }
   }
@@ -182,11 +231,7 @@ pub fn plan(line: Line, train: Train, margins: Margins, driving: Driving? = none
   stops = warnings.find(line, train)
   if stops.all(stop => stop is none) { fail TooShort {} }
 
-  course: Course? = if driving is some(given) {
-    Course.new(line, train.length, given)
-  } else {
-    none
-  }
+  route: Course? = if driving is some(given) { Course.new(line, train.length, given) } else { none }
 
   var signals = List<Signal>()
   for index, block in line.blocks {
@@ -195,14 +240,14 @@ pub fn plan(line: Line, train: Train, margins: Margins, driving: Driving? = none
     }
 
     invariant every i, signal in signals {
-      is_enough(signal.headway, line, train, margins, i, signal.waits_for)
+      is_enough(signal.headway, line, train, margins, driving, i, signal.waits_for)
     }
 
     waits_for = furthest_holder(stops, index)
     free = free_at(line, train, margins, waits_for)
     instant = headway(line, train, margins, index, waits_for)
     var lost = 0, is_near_an_end = is_near_start(line, train, index) or free > line.length()
-    if course is some(driven) {
+    if route is some(driven) {
       lost = lost_time(driven, margins, block.start, free, instant)
       is_near_an_end = driven.is_near_an_end(block.start, free)
     }

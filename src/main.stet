@@ -58,15 +58,27 @@ fn read_file<T: Owned>(file: cli.File, parse: fn(Str) -> T fails input.Mistake) 
 }
 
 fn run(options: Options) {
-  // The report is of a plan for the line and the train that were read, and the given margins.
-  claim before report.text(line, plan, _, _) {
-    any headways.plan(planned_line, train, margins, _) returned planned {
+  // The report is of a plan for the line, the train and the stations that were read, and the given
+  // margins and rates.
+  claim before report.text(line, plan, driving, lists_calls) {
+    any headways.plan(planned_line, train, margins, planned_driving) returned planned {
       planned_line == line
         and planned == plan
         and margins.sighting == options.sighting
         and margins.overlap == options.overlap
         and input.read_line returned line
         and input.read_train returned train
+        and planned_driving == driving
+        and driving?.rates.acceleration == options.acceleration
+        and driving?.rates.deceleration == options.deceleration
+        and lists_calls == (options.stations is not none)
+        and if driving is some(given) {
+          if lists_calls {
+            input.read_stations(line: line) returned given.stations
+          } else {
+            given.stations.all.is_empty()
+          }
+        }
     }
   }
 

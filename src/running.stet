@@ -74,6 +74,7 @@ pub fn legs(line: Line, train_length: Length, from: Distance, to: Position) -> L
 
   claim result.size > 0 and result[0].from == from and result[result.size - 1].to == to
   claim every i in 1..result.size { result[i].from == result[i - 1].to }
+  claim every leg in result { from <= leg.from and leg.to <= to }
   claim every leg in result { leg.keeps_to_speeds(line, train_length) }
   claim every leg in result { leg.is_at_full_speed(line, train_length) }
   claim every i in 1..result.size { result[i].speed != result[i - 1].speed }
