@@ -85,7 +85,8 @@ fn leaving_limits(line: Line, rates: Rates) -> List<SquaredSpeed> {
   claim every index, limit in result { is_leaving_limit(limit, line, rates, index) }
 
   var limits = List<SquaredSpeed>()
-  for block in line.blocks {
+  for done, block in line.blocks {
+    invariant limits.size == done
     invariant every index, limit in limits { is_leaving_limit(limit, line, rates, index) }
 
     own = squared(block.speed)
@@ -278,7 +279,7 @@ pub spec fn Course.is_run(self, legs: [Leg]) -> Bool {
 
 // Adds the legs as far as the next stop, or the run's end.
 fn Course.add_legs(self, edit run: List<Leg>, from: Distance, to: Position) {
-  proved require from < to, @is_run(run)
+  proved require from < to, run.size <= from.units, @is_run(run)
   proved require every station in @driving.stations.all {
     station.position <= from or station.position >= to
   }
@@ -290,6 +291,8 @@ fn Course.add_legs(self, edit run: List<Leg>, from: Distance, to: Position) {
   claim never panics
   claim run.size > 0 and run[run.size - 1].to == to
   claim run[0].from == if (old run).is_empty() { from } else { (old run)[0].from }
+  claim run.size <= (old run).size + to.units - from.units
+  claim every leg in run { (old run).has(leg) or from <= leg.from and leg.to <= to }
   claim @is_run(run)
 
   more = running.legs(@line, @train_length, from, to)
@@ -309,6 +312,7 @@ pub fn Course.legs(self, from: Distance, to: Position) -> List<Leg> {
 
   claim never panics
   claim result.size > 0 and result[0].from == from and result[result.size - 1].to == to
+  claim every leg in result { from <= leg.from and leg.to <= to }
   claim @is_run(result)
 
   var run = List<Leg>(), start = from
@@ -321,6 +325,8 @@ pub fn Course.legs(self, from: Distance, to: Position) -> List<Leg> {
       run.size > 0 and run[0].from == from and run[run.size - 1].to == start
     }
 
+    invariant run.size <= start.units
+    invariant every leg in run { from <= leg.from and leg.to <= to }
     invariant @is_run(run)
 
     @add_legs(edit run, start, station.position)

@@ -1,10 +1,13 @@
 // States what "provisional" is for: that no other figure rests on track that wasn't entered. It
 // compares a line with a longer one, and doesn't say what's marked. None of this is built.
-part proofs/extending
+part proofs/extending, proofs/extending_course
 
-import ./headways { Margins, Plan }
+import ./course { Course }
+import ./driving { Driving, Rates }
+import ./headways { Margins, Plan, Signal }
 import ./line { Line }
 import ./running { Leg }
+import ./stations { Station }
 import ./train { Train }
 import ./units { Distance, Position }
 import ./warnings { Stop }
@@ -27,15 +30,44 @@ spec fn Lines.agree(self) -> Bool {
     }
 }
 
+// Both lines have the same stops within the short one. The long one may have any others.
+spec fn Lines.share_stops(self, short: [Station], long: [Station]) -> Bool {
+  @short.blocks.last() is some(last)
+    and (every stop in short {
+      any same in long { @is_same_stop(stop, same) }
+    })
+    and every same in long {
+      if 0 < same.position.units - @shift() <= last.end.units {
+        any stop in short { @is_same_stop(stop, same) }
+      }
+    }
+}
+
+spec fn Lines.is_same_stop(self, short: Station, long: Station) -> Bool {
+  long.position.units == @shift() + short.position.units and long.dwell == short.dwell
+}
+
+spec fn Lines.are_driven_alike(self, short: Driving?, long: Driving?) -> Bool {
+  if short is some(one) and long is some(other) {
+    one.rates == other.rates and @share_stops(one.stations.all, other.stations.all)
+  } else {
+    short is none and long is none
+  }
+}
+
 pub proof fn more_blocks_change_only_provisional_figures(
   lines: Lines,
   margins: Margins,
+  short_driving: Driving?,
+  long_driving: Driving?,
   index: Size,
 ) {
-  require lines.agree(), index < lines.short.blocks.size
+  require lines.agree(),
+    lines.are_driven_alike(short_driving, long_driving),
+    index < lines.short.blocks.size
 
-  claim if headways.plan(lines.short, lines.train, margins) returns short
-      and headways.plan(lines.long, lines.train, margins) returns long {
+  claim if headways.plan(lines.short, lines.train, margins, short_driving) returns short
+      and headways.plan(lines.long, lines.train, margins, long_driving) returns long {
     (before, after) = (short.signals[index], long.signals[lines.added + index])
     (before.is_headway_provisional or after.headway == before.headway)
       and if before.warning is some(stop) and not before.is_warning_provisional {
@@ -43,25 +75,51 @@ pub proof fn more_blocks_change_only_provisional_figures(
       }
   }
 
-  if headways.plan(lines.short, lines.train, margins) returns short
-      and headways.plan(lines.long, lines.train, margins) returns long {
+  if headways.plan(lines.short, lines.train, margins, short_driving) returns short
+      and headways.plan(lines.long, lines.train, margins, long_driving) returns long {
     (before, after) = (short.signals[index], long.signals[lines.added + index])
     same_warning(lines, short, long, index)
 
-    // The signal waits for the same block, since that one still holds it and the next still
-    // doesn't.
     if not before.is_headway_provisional {
-      last = before.waits_for
-      prove last + 1 < lines.short.blocks.size
-      same_warning(lines, short, long, last)
-      same_warning(lines, short, long, last + 1)
-      prove long.signals[lines.added + last + 1].warning is some(stop)
-        and stop.from > lines.added + index
-      prove after.waits_for == lines.added + last
-
       from = lines.short.blocks[index].start
+      to: Position = from + before.run
+      prove lines.have_room(from.units, to.units) by {
+        if short_driving is some(given) { room_is_within(lines, given.rates, from.units, to.units) }
+      }
+
+      // The signal waits for the same block, since that one still holds it and the next still
+      // doesn't.
+      last = before.waits_for
+      prove after.waits_for == lines.added + last by {
+        prove last + 1 < lines.short.blocks.size
+        same_warning(lines, short, long, last)
+        same_warning(lines, short, long, last + 1)
+        prove short.signals[last + 1].warning is some(stop) and stop.from > index
+        prove long.signals[lines.added + last + 1].warning is some(stop)
+          and stop.from > lines.added + index
+      }
+
+      // So its run is the same, and takes the same time.
       long_from = lines.long.blocks[lines.added + index].start
-      same_time(lines, from, from + before.run, long_from, long_from + after.run)
+      long_to: Position = long_from + after.run
+      prove after.run == before.run
+      prove after.headway - after.lost == before.headway - before.lost by {
+        same_time(lines, from, to, long_from, long_to)
+        needed =
+          margins.sighting.units + running.time(lines.short, lines.train.length, from, to).units
+        prove 0 <= (before.headway - before.lost) * 1000 - needed < 1000
+        prove 0 <= (after.headway - after.lost) * 1000 - needed < 1000
+      }
+
+      prove after.lost == before.lost by {
+        if short_driving is some(one)
+            and long_driving is some(other)
+            and Course.new(lines.short, lines.train.length, one) returns short_course
+            and Course.new(lines.long, lines.train.length, other) returns long_course {
+          courses = Courses { lines, short: short_course, long: long_course }
+          same_lost_time(courses, margins, from, to, long_from, long_to, before, after)
+        }
+      }
     }
   }
 }

@@ -86,8 +86,11 @@ pub spec fn is_enough(
 // Both trains run alike, so the second sights `signal` a headway after the first one did. By then
 // the first has to have run from the signal until `block` is free.
 fn headway(line: Line, train: Train, margins: Margins, signal: Size, block: Size) -> Int {
+  proved require signal <= block < line.blocks.size
+
   spec start = line.blocks[signal].start
   spec running_time = running.time(line, train.length, start, free_at(line, train, margins, block))
+  claim never panics
   claim result * 1000 >= margins.sighting.units + running_time.units
   claim (result - 1) * 1000 < margins.sighting.units + running_time.units
   claim is_enough(result, line, train, margins, none, signal, block)
@@ -97,15 +100,28 @@ fn headway(line: Line, train: Train, margins: Margins, signal: Size, block: Size
   (margins.sighting + running.time(line, train.length, from, to)).to_int(:ceiling)
 }
 
+// Whether `lost` is the fewest seconds that make a headway long enough for a run on the course.
+pub spec fn is_lost_time(
+  lost: Int,
+  course: Course,
+  margins: Margins,
+  from: Distance,
+  to: Position,
+  instant: Int,
+) -> Bool {
+  needed = margins.sighting.units * 1_000_000 + course.nanoseconds(from, to)
+  lost >= 0
+    and (instant + lost) * 1_000_000_000 >= needed
+    and (lost == 0 or (instant + lost - 1) * 1_000_000_000 < needed)
+}
+
 // Returns the seconds that a run on the course adds to a headway that took its changes of speed as
 // instant. That one is rounded more coarsely, so it can be the longer, and then it stands.
 fn lost_time(course: Course, margins: Margins, from: Distance, to: Position, instant: Int) -> Int {
   proved require from < to, instant > 0
 
-  spec needed = margins.sighting.units * 1_000_000 + course.nanoseconds(from, to)
   claim never panics
-  claim result >= 0 and (instant + result) * 1_000_000_000 >= needed
-  claim result == 0 or (instant + result - 1) * 1_000_000_000 < needed
+  claim is_lost_time(result, course, margins, from, to, instant)
 
   claim every journey: Journey {
     if journey.is_never_beaten(course.line, course.train_length, course.driving)
@@ -206,12 +222,15 @@ pub fn plan(line: Line, train: Train, margins: Margins, driving: Driving? = none
     }
   }
 
+  // `returns _` also tells other proofs that the course didn't run out of memory.
   claim if succeeds and driving is some(given) {
-    Course.new(line, train.length, given) returns route and every index, signal in result.signals {
-      free = free_at(line, train, margins, signal.waits_for)
-      instant = headway(line, train, margins, index, signal.waits_for)
-      signal.lost == lost_time(route, margins, line.blocks[index].start, free, instant)
-    }
+    Course.new(line, train.length, given) returns _
+      and Course.new(line, train.length, given) returns route
+      and every index, signal in result.signals {
+        free = free_at(line, train, margins, signal.waits_for)
+        instant = headway(line, train, margins, index, signal.waits_for)
+        is_lost_time(signal.lost, route, margins, line.blocks[index].start, free, instant)
+      }
   }
 
   // The line's headway is enough for every signal.

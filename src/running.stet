@@ -73,6 +73,7 @@ pub fn legs(line: Line, train_length: Length, from: Distance, to: Position) -> L
   require not line.blocks.is_empty(), from < to
 
   claim result.size > 0 and result[0].from == from and result[result.size - 1].to == to
+  claim result.size <= to.units - from.units
   claim every i in 1..result.size { result[i].from == result[i - 1].to }
   claim every leg in result { from <= leg.from and leg.to <= to }
   claim every leg in result { leg.keeps_to_speeds(line, train_length) }
@@ -81,6 +82,8 @@ pub fn legs(line: Line, train_length: Length, from: Distance, to: Position) -> L
 
   var finished = List<Leg>(), current = next_leg(line, train_length, from, to)
   while current.to < to {
+    invariant finished.size <= current.from.units - from.units
+
     next = next_leg(line, train_length, current.to, to)
     if next.speed == current.speed {
       current.to = next.to

@@ -67,34 +67,45 @@ proof fn same_time(
 
   short = running.legs(lines.short, lines.train.length, from, to)
   long = running.legs(lines.long, lines.train.length, long_from, long_to)
-  prove is_run(short, lines.short, lines.train)
-  prove is_run(long, lines.long, lines.train)
+  prove is_run(short, lines.short, lines.train, [])
+  prove is_run(long, lines.long, lines.train, [])
   prove every index in 0..short.size {
     index < long.size and long[index].milliseconds() == short[index].milliseconds()
   } by {
-    same_leg(lines, short, long, index)
+    same_leg(lines, short, long, [], [], index)
   }
 
-  same_leg(lines, short, long, short.size - 1)
+  same_leg(lines, short, long, [], [], short.size - 1)
 }
 
 spec fn is_leg(leg: Leg, line: Line, train: Train) -> Bool {
   leg.keeps_to_speeds(line, train.length) and leg.is_at_full_speed(line, train.length)
 }
 
-spec fn is_run(legs: [Leg], line: Line, train: Train) -> Bool {
+spec fn is_run(legs: [Leg], line: Line, train: Train, stops: [Station]) -> Bool {
   legs.size > 0 and every i, leg in legs {
     is_leg(leg, line, train)
       and legs[0].from <= leg.from
       and leg.to <= legs[legs.size - 1].to
-      and (i == 0 or leg.from == legs[i - 1].to and leg.speed != legs[i - 1].speed)
+      and (every stop in stops { stop.position <= leg.from or stop.position >= leg.to })
+      and (i == 0
+        or leg.from == legs[i - 1].to
+          and (leg.speed != legs[i - 1].speed or any stop in stops { stop.position == leg.from }))
   }
 }
 
 // Two runs over the same track are divided into the same legs.
-proof fn same_leg(lines: Lines, short: [Leg], long: [Leg], index: Int) {
-  require lines.agree(), 0 <= index < short.size
-  require is_run(short, lines.short, lines.train), is_run(long, lines.long, lines.train)
+proof fn same_leg(
+  lines: Lines,
+  short: [Leg],
+  long: [Leg],
+  short_stops: [Station],
+  long_stops: [Station],
+  index: Int,
+) {
+  require lines.agree(), lines.share_stops(short_stops, long_stops), 0 <= index < short.size
+  require is_run(short, lines.short, lines.train, short_stops)
+  require is_run(long, lines.long, lines.train, long_stops)
   require lines.have_room(short[0].from.units, short[short.size - 1].to.units)
   require long[0].from.units == lines.shift() + short[0].from.units
   require long[long.size - 1].to.units == lines.shift() + short[short.size - 1].to.units
@@ -105,10 +116,14 @@ proof fn same_leg(lines: Lines, short: [Leg], long: [Leg], index: Int) {
     and long[index].to.units == lines.shift() + short[index].to.units
     and long[index].speed == short[index].speed
 
-  if index > 0 { same_leg(lines, short, long, index - 1) }
+  if index > 0 {
+    same_leg(lines, short, long, short_stops, long_stops, index - 1)
+  }
+
   same_speed(lines, short[index], long[index], short[index].from.units)
 
-  // If either leg ended first, the next one would have the same speed, which it never does.
+  // If either leg ended first, the next one would have the same speed, with no stop between them.
+  // It never does.
   (short_end, long_end) = (short[index].to.units, long[index].to.units - lines.shift())
   if short_end < long_end { same_speed(lines, short[index + 1], long[index], short_end) }
   if long_end < short_end { same_speed(lines, short[index], long[index + 1], long_end) }
