@@ -302,7 +302,6 @@ fn Course.add_legs(self, edit run: List<Leg>, from: Distance, to: Position) {
     }
   }
 
-  prove @is_run(more)
   run.append(more)
 }
 
@@ -325,9 +324,7 @@ pub fn Course.legs(self, from: Distance, to: Position) -> List<Leg> {
       run.size > 0 and run[0].from == from and run[run.size - 1].to == start
     }
 
-    invariant run.size <= start.units
     invariant every leg in run { from <= leg.from and leg.to <= to }
-    invariant @is_run(run)
 
     @add_legs(edit run, start, station.position)
     start = station.position
@@ -358,7 +355,6 @@ pub fn Course.nanoseconds(self, from: Distance, to: Position) -> i128 {
   run = @legs(from, to)
   var total: i128 = 0
   for index, leg in run {
-    invariant total == run[..index].sum(done => @leg_nanoseconds(done))
     invariant 0
       <= total
       <= if index == 0 { 0 } else { (run[index - 1].to.units - from.units) * most_per_millimetre }

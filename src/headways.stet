@@ -262,6 +262,10 @@ pub fn plan(line: Line, train: Train, margins: Margins, driving: Driving? = none
       is_enough(signal.headway, line, train, margins, driving, i, signal.waits_for)
     }
 
+    invariant every i, signal in signals {
+      signal.headway == headway(line, train, margins, i, signal.waits_for) + signal.lost
+    }
+
     waits_for = furthest_holder(stops, index)
     free = free_at(line, train, margins, waits_for)
     instant = headway(line, train, margins, index, waits_for)

@@ -80,6 +80,7 @@ pub fn Stage.nanoseconds(self, rates: Rates) -> i128 {
   slowing = i128((@peak - @exit) * (@peak - @exit)) * acceleration
   per_second = i128(2 * 3600 * acceleration * deceleration) * @peak
   prove if @fits(rates) { accelerating + slowing <= at_peak } by {
+    // Neither change of speed loses more time than its track would take at the peak.
     prove (@peak - @entry) * (@peak - @entry) <= @peak * @peak - @entry * @entry
     prove (@peak - @exit) * (@peak - @exit) <= @peak * @peak - @exit * @exit
   }

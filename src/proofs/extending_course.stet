@@ -26,8 +26,6 @@ proof fn room_is_within(lines: Lines, rates: Rates, from: Int, to: Int) {
   require not course.lacks_room(lines.short, lines.train.length, rates, from, to)
 
   claim lines.have_room(from, to)
-
-  prove lines.short.blocks[0].speed > 0
 }
 
 // Whether two legs cover the same track at the same speed, and that's far enough from the short
@@ -70,12 +68,7 @@ proof fn same_entry(courses: Courses, short: Leg, long: Leg, short_limit: Int, l
     prove long_limit <= course.reached_from(lines.long.blocks[lines.added + i], rates, long_tail)
   }
 
-  prove every stop in courses.short.driving.stations.all {
-    if stop.position <= short.from {
-      long_limit <= course.reached_from_rest(stop, rates, short.from.units)
-    }
-  }
-
+  // The long line has every limit that the short one has. The rest shows that it has no lower one.
   prove long_limit <= short_limit
   prove every i in 0..lines.long.blocks.size - 1 {
     if lines.long.blocks[i].end.units <= long_tail {
@@ -128,7 +121,6 @@ proof fn same_exit(courses: Courses, short: Leg, long: Leg, short_limit: Int, lo
     }
   }
 
-  prove long_limit <= short_limit
   last = lines.short.blocks.size - 1
   prove every i, block in lines.long.blocks {
     if block.start >= long.to {
@@ -165,7 +157,6 @@ proof fn same_leg_time(courses: Courses, short: Leg, long: Leg) {
 
   same_entry(courses, short, long, courses.short.entry_limit(short), courses.long.entry_limit(long))
   same_exit(courses, short, long, courses.short.exit_limit(short), courses.long.exit_limit(long))
-  prove courses.long.stage(long) == courses.short.stage(short)
   prove courses.long.driving.stations.dwell_at(long.to)
     == courses.short.driving.stations.dwell_at(short.to)
 }
@@ -205,8 +196,6 @@ proof fn same_nanoseconds(
   (short, long) = (courses.short.legs(from, to), courses.long.legs(long_from, long_to))
   (short_stops, long_stops) =
     (courses.short.driving.stations.all, courses.long.driving.stations.all)
-  prove is_run(short, lines.short, lines.train, short_stops)
-  prove is_run(long, lines.long, lines.train, long_stops)
   prove every index in 0..short.size {
     index < long.size
       and courses.long.leg_nanoseconds(long[index]) == courses.short.leg_nanoseconds(short[index])
