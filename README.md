@@ -34,11 +34,37 @@ and the table's entry that says so. The rest are about this signal's headway: th
 that has to be free for it to be clear, and how far the leading train runs from the signal until
 then. The limiting block is the one that the first signal with the longest headway waits for.
 
+To count the time that's lost slowing, standing and accelerating, give the train's rates, and any
+stations:
+
+    tmp/main examples/line.csv examples/train.csv --sighting 8 --overlap 180 \
+      --acceleration 0.5 --deceleration 0.6 --stations examples/stations.csv
+
+That report begins:
+
+    Signal  Warning from      Stops by  Stopping distance        Waits for  Calls at     Run  Lost  Headway
+    S1      before the line   -         -                        S3         -         2680 m   0 s     89 s  provisional
+    S3      S1 (provisional)  S3        1020 m (120 km/h, 0‰)    S7         -         3530 m   3 s    123 s  provisional
+    S5      S3                S5        1020 m (120 km/h, 0‰)    S9         Ashby     3230 m  92 s    212 s
+    S7      S3                S5        1020 m (120 km/h, 0‰)    S11        Ashby     3180 m  97 s    216 s  longest, provisional
+    S9      S5                S9        1380 m (120 km/h, -20‰)  S11        Ashby     2280 m  93 s    185 s  provisional
+    S11     S7                S11       1380 m (120 km/h, -20‰)  S13        -         2680 m  22 s    114 s  provisional
+    S13     S11               S13       1020 m (120 km/h, 0‰)    S13        -         1580 m   0 s     56 s  provisional
+
+    Line headway: 216 s (provisional)
+    Trains an hour: 16 (provisional)
+    Limiting block: S11, which holds signal S7
+
+The rates are in m/s², from 0.01 to 5. Each needs the other, and `--stations` needs both. They're
+used whatever the gradient, so **enter the gentlest rates that the train manages on the line.** With
+rates, a block above 1,000 km/h is refused. "Lost" is this headway less the one without rates, and
+"Calls at" lists the stations whose dwells count toward it.
+
 The exit code is 1 if a file's contents are refused, 2 for a wrong option or a file that can't be
 read, and 3 if the output was lost.
 
 ## The files
-Both are CSV. Numbers are read exactly, and may have three decimal places. Gradients are in metres
+All are CSV. Numbers are read exactly, and may have three decimal places. Gradients are in metres
 per kilometre (‰), in the direction of travel, so **downhill is negative**: a fall of 1 in 100 is -10.
 
 **The line** has a row for each block, in the order of travel. A block is named after the signal at
@@ -60,6 +86,13 @@ A line is refused if any block's speed or gradient is outside the table, on eith
 speeds, add a row of zeros for speed 0. A table is refused if a distance gets shorter downhill or at
 a higher speed.
 
+**The stations** have a row for each stop, each further along than the one before. The train's head
+stops that far past that signal: above 0, and at most the block's length. It stands for the dwell,
+from 0 to 3,600 s. A block may have several stops, and the file may have none.
+
+    station,signal,distance_m,dwell_s
+    Ashby,S9,780,45
+
 ## The method
 - **Stopping distance.** It's looked up for the highest speed and the steepest fall of any block that
   the train touches, from where its tail is at the warning to the signal that it stops by. Gradients
@@ -71,61 +104,86 @@ a higher speed.
   from the signal to that point, plus the sighting time, rounded up to a second. Trains an hour are
   rounded down.
 - **Running time.** Both trains keep to the lowest speed of the blocks that they're in, head to tail.
-  **Time spent accelerating, slowing or standing isn't counted,** so add it to the headway of each
-  signal whose run includes it. **Don't enter a lower or an average speed to allow for it.** The same
-  speed gives the stopping distance, so the warning could then start too late.
-- **The ends.** The track beyond each end is taken to be free, with the end block's speed and gradient.
-  So start the file a little before the part that matters, and end it a few blocks after. A signal is
-  *near the start* if it's less than a train's length past the first. Its headway is marked as
-  provisional, and so is a warning that starts at it. A headway is also marked if its run passes the
-  line's end. The line's figures are marked just if the limiting signal's headway is, so **even an
-  unmarked line headway can grow** when blocks are added.
+  **Without rates, time spent accelerating, slowing or standing isn't counted. Don't enter a lower or
+  an average speed to allow for it.** The same speed gives the stopping distance, so the warning could
+  then start too late.
+- **With rates,** both trains make every stop, and otherwise go as fast as they may. Slowing is finished
+  when the head reaches a slower block, and accelerating waits until the tail has left it. Where
+  there's no room to reach a block's speed, they accelerate until they must slow. A train may already
+  be slowing at the first signal. Warnings still come from the braking table alone.
+- **Dwells.** One counts if the head stops after the signal, and no later than the run's end. So a train
+  that stands at a signal needs it clear only for the sighting time before it leaves.
+- **The ends.** The track beyond each end is taken to be free, with the end block's speed and gradient,
+  and no stations. So start the file a little before the part that matters, and end it a few blocks
+  after. A signal is *near the start* if it's less than a train's length past the first. Its headway is
+  marked as provisional, and so is a warning that starts at it. A headway is also marked if its run
+  passes the line's end. The line's figures are marked just if the limiting signal's headway is, so
+  **even an unmarked line headway can grow** when blocks are added.
+- **Room at the ends.** With rates, a headway is also marked unless there's room to reach the line's
+  highest speed from rest before its run, with the whole train on the line, and to stop from that
+  speed after it.
 
 ## What's proved, and what's tested
-**Proved,** for every line and train once they've been read:
+**Proved,** for every line, train and list of stations once they've been read:
 - **A following train never sights a warning,** if both trains make the same journey at the line's
   speeds. At the line's headway or later, each signal is clear for the whole of the sighting time. A
   signal is clear only once the leading train's tail has cleared the overlap past its block, and past
   every block that it warns of. src/following.stet states this, with no rounding in the trains' times.
+- **That holds with rates too,** for a journey that's nowhere slower than a train could be by
+  accelerating, holding a speed, slowing and standing, within the rates, speeds and stops entered.
+  src/journeys.stet says what that means.
+- **Rates and stations never shorten a headway,** and never change a warning, its mark, a run or the
+  block that a signal waits for. The time lost is the difference between the two headways.
+  src/lengthening.stet states this.
 - Each warning leaves room for an entry of the braking table whose speed and gradient are at least as
   bad as in every block that the train touches until it has stopped. No nearer signal leaves such
   room, and a warning is "before the line" only if no signal of the line does.
 - A higher speed or a steeper fall never looks up a shorter distance.
-- A line is given headways if, and only if, every block is within the braking table and some signal
-  has room for a warning.
-- A running time is never shorter than the exact time of the whole run. It's the sum of the stretches
-  at one speed, each at the full speed that the method allows, and rounded up to a millisecond.
+- A line is given headways if, and only if, every block is within the braking table, some signal has
+  room for a warning and, with rates, no block is above 1,000 km/h.
+- Without rates, a running time is never shorter than the exact time of the whole run. It's the sum of
+  the stretches at one speed, each at the full speed that the method allows, and rounded up to a
+  millisecond.
 - A signal waits for the furthest block that holds it. Its headway is the sighting time plus the
-  running time, rounded up to a second. The line's headway is the longest, and the first signal that
-  has it is the limiting one.
-- A signal's headway is provisional just if the signal is near the start or the run passes the line's
-  end. A warning is provisional just if it starts at a signal near the start.
-- **Adding blocks at either end** changes no signal's headway, and moves no warning from the signal
-  named for it, unless that figure was provisional or the longer line is refused. src/extending.stet
-  states this. It doesn't cover the line's headway.
+  running time, rounded up to a second. With rates, it's the longer of the headways with them and
+  without. The line's headway is the longest, and the first signal that has it is the limiting one.
+- A signal's headway is provisional just if the signal is near the start, the run passes the line's
+  end or, with rates, it lacks room at an end. A warning is provisional just if it starts at a signal
+  near the start.
+- **Adding blocks at either end,** with or without stations in them, changes no signal's headway, and
+  moves no warning from the signal named for it, unless that figure was provisional or the longer line
+  is refused. src/extending.stet states this, with rates and without. It doesn't cover the line's
+  headway.
 - A headway is never turned into more trains than fit in an hour.
 - Working out the headways always ends, with no overflow or other panic.
-- A report is made from the line and the train that were read, and the margins that were given. It's
-  printed whole if the run succeeds, and none of it is printed if they're refused.
+- A report is made from the line, the train and the stations that were read, and the margins and rates
+  that were given. It's printed whole if the run succeeds, and none of it is printed if they're refused.
 
 It's also proved that every row that's found in the train's file, after the first two, becomes a row
 of the braking table, in order and however many there are.
 
 **Where the proofs stop.** A headway is enough only if trains are never slower than the speeds entered,
-so time lost accelerating, slowing or standing isn't covered. A warning is enough only if they're never
-faster. The proofs know of no signals but those in the file, and take the track beyond the ends to be
-like the end blocks. They trust the braking table's figures.
+so without rates, time lost accelerating, slowing or standing isn't covered. With rates, it's enough only
+if they manage those rates, and stand no longer than the dwells. A warning is enough only if they're
+never faster than the speeds. The proofs know of no signals or stations but those in the files, and take
+the track beyond the ends to be like the end blocks. They trust the braking table's figures.
 
 **Only tested:**
 - Reading the options, splitting the files into rows and reading their cells, and refusing a repeated
-  signal. Adding a block to the line or a row to the table is proved to keep it as it's given.
-- The report's text: that the right results and marks are put in its rows and summary, its closing
-  note, and the reason that's given for a refusal.
+  signal or station, or a stop outside its block. Adding a block to the line, a row to the table or a
+  stop to the stations is proved to keep it as it's given.
+- That a running time with rates is no longer than it has to be: rounding adds at most a hundredth of a
+  second for each stretch, and a run at one steady speed keeps its headway.
+- That one more stop never shortens a headway.
+- The report's text: that the right results, marks and stations are put in its rows and summary, its
+  closing note, and the reason that's given for a refusal.
 - That "Stops by" is the first signal that will do, and the entry shown is the mildest that will.
-- The exit codes, a line of a million blocks of a kilometre each, and a table of a million rows.
+- The exit codes, a line of a million blocks of a kilometre each, with a stop in each and without, and
+  a table of a million rows.
 
 The tests run the whole command on generated files, with drawn braking tables, numbers to a
 thousandth, and sighting times that put a headway within a millisecond of a whole second. They compare
 every cell of the report with a slow model's, and check the printed headways against exact fractions.
+With rates, the model works in floating point, and allows for the rounding above.
 
 **Checked at run time:** overflow and indexes, in reading the files and wording the report.
