@@ -1,11 +1,19 @@
 # Notes
 
+## Open question for the owner
+- **Which block does a signal wait for, if a long overlap reaches past the next block's?** The ticket
+  ends a run at "the block that it waits for", which used to be the furthest that holds the signal. A
+  nearer block can now be freed later, and ending the run at the furthest would break rules 4 and 5. So
+  a signal waits for the one that's freed last. On the example line, 1,500 m at S9 makes S5 wait for S7
+  and not S9, with a run of 3750 m. "Waits for" and "Limiting block" name that nearer block.
+
 ## Rules that must always hold
 1. A warning starts far enough back for the train to stop, at the highest speed and on the steepest
    fall that any part of the train meets on the way.
 2. Going faster, or more steeply downhill, never shortens a stopping distance.
 3. A speed or a gradient outside the braking table is refused, and never guessed at.
 4. A block counts as free only once the leading train's tail has cleared the overlap past its end.
+   That's the overlap of the signal there, or `--overlap` if it has none or the line ends there.
 5. A train that makes the same journey at the line's headway never sights a warning signal. One that
    stands at a signal hasn't passed it, and sights it only for the sighting time before it leaves.
 6. Nothing is rounded toward a shorter distance, a shorter time or more trains an hour.
@@ -15,6 +23,9 @@
 8. Every row of the braking table is used, however many there are.
 9. Rates and stations never shorten a headway, and never change a warning, a run or the block that a
    signal waits for.
+10. A line without the `overlap_m` column, or whose overlaps are all empty or equal to `--overlap`, gets
+    exactly the report that one overlap for the whole line gives.
+11. Overlaps never change a warning or a stopping distance.
 
 ## Other rules
 - A block has one speed, its highest, which is used both for braking and for timing.
@@ -25,6 +36,7 @@
 - The track beyond each end of the line is taken to be free, with the end block's speed and gradient,
   and no stations.
 - There's no limit on aspects, so a warning starts as many blocks back as it needs to.
+- If several blocks that hold a signal are freed last together, it waits for the furthest of them.
 - Headways that round to the same second tie. Each is marked as longest, and the first of those
   signals names the limiting block.
 - Conditions gentler than the braking table are refused too: a speed below its lowest row, or a climb
@@ -47,7 +59,7 @@
 - A number with more than three decimal places is refused rather than rounded, since a longer block is
   safer for timing and a shorter one for braking.
 - Lengths, distances, the whole line, a block's speed and the sighting time can be at most a billion
-  of their units. That only keeps the arithmetic exact. The sighting time and the overlap may be 0.
+  of their units. That only keeps the arithmetic exact. The sighting time and any overlap may be 0.
 - A stopping distance of 0 is refused unless its speed is 0.
 - A signal's name can't be empty, be repeated or have control characters. Names are compared as they
   read: case counts, but invisible characters, and how a space or an accent was typed, don't.
