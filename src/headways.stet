@@ -8,13 +8,14 @@ import ./train { Train }
 import ./units { Distance, Metres, Position, Time }
 import ./warnings { Stop }
 
+// `overlap` is for the signals that have none of their own, and for the end of the line.
 pub data Margins { sighting: Time, overlap: Distance }
 
 // A figure is provisional if it rests on track before the line or after it, which wasn't entered.
 pub data Signal {
   warning: Stop?,                // how a train is stopped when this signal is at danger
   is_warning_provisional: Bool,  // whether that starts at a signal near the start
-  waits_for: Size,               // the furthest block that has to be free to clear this signal
+  waits_for: Size,               // the block that's freed last, of those that hold this signal
   run: Metres,                   // how far the leading train runs from here until that one is free
   headway: Int,                  // in seconds
   lost: Int,                     // how many of those are spent slowing, standing or accelerating
@@ -41,7 +42,7 @@ fn furthest_holder(stops: [Stop?], signal: Size) -> Size {
   proved require signal < stops.size, warnings.are_in_order(stops)
 
   claim signal <= result < stops.size
-  claim result == signal or holds(result, stops[result], signal)
+  claim every block in signal + 1..result + 1 { holds(block, stops[block], signal) }
   claim every block, warning in stops {
     if holds(block, warning, signal) { block <= result }
   }
@@ -56,11 +57,50 @@ fn is_near_start(line: Line, train: Train, signal: Size) -> Bool {
   line.blocks[signal].start < train.length
 }
 
+// Returns how far the overlap past `block` reaches, in millimetres. It's that of the signal at the
+// block's end, which is the next block's.
+pub spec fn overlap_end(line: Line, margins: Margins, block: Int) -> Int {
+  end = line.blocks.get(block)?.end.units else 0
+  if line.blocks.get(block + 1) is some(next) and next.signal_overlap is some(own) {
+    end + own.units
+  } else {
+    end + margins.overlap.units
+  }
+}
+
 // Returns where the leading train's head is when `block` becomes free.
 fn free_at(line: Line, train: Train, margins: Margins, block: Size) -> Position {
-  claim result - train.length == line.blocks[block].end + margins.overlap
+  claim result.units - train.length.units == overlap_end(line, margins, block)
 
-  line.blocks[block].end + margins.overlap + train.length
+  overlap = line.blocks.get(block + 1)?.signal_overlap else margins.overlap
+  line.blocks[block].end + overlap + train.length
+}
+
+// Whether the tail clears the overlap past `block` before the one past `other`. If it clears both
+// at once, the nearer block counts as the first.
+pub spec fn is_freed_before(line: Line, margins: Margins, block: Int, other: Int) -> Bool {
+  (end, other_end) = (overlap_end(line, margins, block), overlap_end(line, margins, other))
+  end < other_end or end == other_end and block < other
+}
+
+// Returns the block that's freed last, from `first` to `last`. That needn't be the furthest, since
+// a long overlap can reach past the next block and its overlap.
+fn last_freed(line: Line, train: Train, margins: Margins, first: Size, last: Size) -> Size {
+  proved require first <= last < line.blocks.size
+
+  claim first <= result <= last
+  claim every block in first..last + 1 {
+    block == result or is_freed_before(line, margins, block, result)
+  }
+
+  var latest = first
+  for block in first + 1..last + 1 {
+    if free_at(line, train, margins, block) >= free_at(line, train, margins, latest) {
+      latest = block
+    }
+  }
+
+  latest
 }
 
 // In that many seconds, less the sighting time, any train that loses no time needlessly gets
@@ -76,7 +116,7 @@ pub spec fn is_enough(
 ) -> Bool {
   0 <= signal < line.blocks.size and 0 <= block < line.blocks.size and every journey: Journey {
     from = line.blocks[signal].start.units
-    to = line.blocks[block].end.units + margins.overlap.units + train.length.units
+    to = overlap_end(line, margins, block) + train.length.units
     if journey.is_prompt(line, train.length, driving) and to < journey.departures.size {
       journey.runs_within(from, to, seconds * 1000 - margins.sighting.units)
     }
@@ -174,7 +214,9 @@ pub fn plan(line: Line, train: Train, margins: Margins, driving: Driving? = none
   claim if succeeds {
     every index, signal in result.signals {
       every block, ahead in result.signals {
-        if holds(block, ahead.warning, index) { block <= signal.waits_for }
+        if holds(block, ahead.warning, index) and block != signal.waits_for {
+          is_freed_before(line, margins, block, signal.waits_for)
+        }
       }
     }
   }
@@ -190,7 +232,7 @@ pub fn plan(line: Line, train: Train, margins: Margins, driving: Driving? = none
   claim if succeeds {
     every index, signal in result.signals {
       head = line.blocks[index].start + signal.run
-      head - train.length == line.blocks[signal.waits_for].end + margins.overlap
+      head.units - train.length.units == overlap_end(line, margins, signal.waits_for)
         and signal.is_headway_provisional
           == if driving is some(given) {
             course.lacks_room(
@@ -255,7 +297,8 @@ pub fn plan(line: Line, train: Train, margins: Margins, driving: Driving? = none
   var signals = List<Signal>()
   for index, block in line.blocks {
     invariant every i, signal in signals {
-      signal.warning == stops[i] and signal.waits_for == furthest_holder(stops, i)
+      signal.warning == stops[i]
+        and signal.waits_for == last_freed(line, train, margins, i, furthest_holder(stops, i))
     }
 
     invariant every i, signal in signals {
@@ -266,7 +309,7 @@ pub fn plan(line: Line, train: Train, margins: Margins, driving: Driving? = none
       signal.headway == headway(line, train, margins, i, signal.waits_for) + signal.lost
     }
 
-    waits_for = furthest_holder(stops, index)
+    waits_for = last_freed(line, train, margins, index, furthest_holder(stops, index))
     free = free_at(line, train, margins, waits_for)
     instant = headway(line, train, margins, index, waits_for)
     var lost = 0, is_near_an_end = is_near_start(line, train, index) or free > line.length()

@@ -52,6 +52,38 @@ test "a headway is provisional if the leading train runs past the end of the lin
   expect short.signals[1].is_headway_provisional
 }
 
+// Each signal is held by its own block and the next, so the usual run is 1,380 m.
+fn with_overlaps(overlaps: [(Int, Distance)]) -> List<Signal> {
+  line = line_of([(500, 0, 72); 6], overlaps)
+  plan(line, sample_train(), Margins { sighting: 8, overlap: 180 }).signals
+}
+
+test "a signal's own overlap serves the block that ends there" {
+  signals = with_overlaps([(3, 0), (5, 300)])
+  expect signals.map(signal => signal.run) == [1380, 1200, 1380, 1500, 1380, 880]
+  expect signals.map(signal => signal.headway) == [77, 68, 77, 83, 77, 52]
+}
+
+test "the first signal's overlap changes nothing" {
+  expect with_overlaps([(0, each(0, 5000))]) == with_overlaps([])
+}
+
+test "a signal waits for a nearer block if a long overlap frees that one last" {
+  signals = with_overlaps([(2, 1000)])
+  expect signals.map(signal => signal.waits_for) == [1, 1, 3, 4, 5, 5]
+  expect signals.map(signal => signal.run) == [2200, 1700, 1380, 1380, 1380, 880]
+}
+
+test "of blocks that are freed together, a signal waits for the furthest" {
+  expect with_overlaps([(2, 680)])[1].waits_for == 2
+  expect with_overlaps([(2, 680.001)])[1].waits_for == 1
+}
+
+test "a headway is provisional if a nearer block's overlap takes its run past the line's end" {
+  expect not with_overlaps([(2, 1800)])[1].is_headway_provisional
+  expect with_overlaps([(2, 1800.001)])[1].is_headway_provisional
+}
+
 test "a line with no room for a warning is refused" {
   expect plan_of([]) fails TooShort {}
   expect plan_of([(5000, 0, 72)]) fails TooShort {}

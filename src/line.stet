@@ -2,7 +2,14 @@
 import ./units { Distance, Gradient, Length, Metres, Speed }
 
 // A block is named after the signal at its start. Positions count from the line's first signal.
-pub data Block { signal: Text, start: Distance, end: Distance, gradient: Gradient, speed: Speed }
+pub data Block {
+  signal: Text,
+  start: Distance,
+  end: Distance,
+  gradient: Gradient,
+  speed: Speed,
+  signal_overlap: Distance? = none,  // the signal's own, if any, which serves the block before
+}
 
 pub type Line { pub readonly blocks: List<Block> }
   claim every block in @blocks { block.start < block.end }
@@ -21,7 +28,14 @@ pub fn Line.length(self) -> Distance {
   if @blocks.last() is some(last) { last.end } else { 0 }
 }
 
-pub fn Line.add(edit self, take signal: Text, length: Length, gradient: Gradient, speed: Speed) {
+pub fn Line.add(
+  edit self,
+  take signal: Text,
+  length: Length,
+  gradient: Gradient,
+  speed: Speed,
+  signal_overlap: Distance? = none,
+) {
   spec last_end = if (old @blocks).last() is some(last) { last.end } else { 0 }
   claim succeeds == (last_end + length <= 1_000_000_000)
   claim if succeeds {
@@ -31,11 +45,12 @@ pub fn Line.add(edit self, take signal: Text, length: Length, gradient: Gradient
       and added.end - added.start == length
       and added.gradient == gradient
       and added.speed == speed
+      and added.signal_overlap == signal_overlap
   }
 
   start = @length()
   end = Distance.of(start + length) else fail TooLong {}
-  @blocks.push(Block { signal, start, end, gradient, speed })
+  @blocks.push(Block { signal, start, end, gradient, speed, signal_overlap })
 }
 
 // Returns the index of the block that holds `position`. A boundary belongs to the block that starts

@@ -14,11 +14,13 @@ pub fn sample_table() -> Table {
   braking
 }
 
-// Makes a line from each block's length, gradient and speed. Its signals are S1, S2 and so on.
-pub fn line_of(blocks: [(Length, Gradient, Speed)]) -> Line {
+// Makes a line from each block's length, gradient and speed. Its signals are S1, S2 and so on, and
+// `overlaps` has the index and the overlap of each that has its own.
+pub fn line_of(blocks: [(Length, Gradient, Speed)], overlaps: [(Int, Distance)] = []) -> Line {
   var line = Line.new()
   for index, (length, gradient, speed) in blocks {
-    line.add("S{index + 1}", length, gradient, speed)
+    overlap = overlaps.first_where(it => it.0 == index).map(it => it.1)
+    line.add("S{index + 1}", length, gradient, speed, overlap)
   }
 
   line
