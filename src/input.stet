@@ -75,20 +75,33 @@ fn check_header(rows: [Row], expected: Str) {
 
 const line_header = "signal,length_m,gradient_permille,speed_kmh"
 
+// Returns none if the cell is left out. An empty one is too, since it's the last in its row.
+fn Row.overlap(self) -> Distance? {
+  if @cells.size < 5 { return none }
+  Distance.of(@number<Metres>(4, "an overlap"))
+    else fail @mistake("an overlap has to be from 0 to a billion metres")
+}
+
 pub fn read_line(text: Str) -> Line {
   rows = read_rows(text)
-  check_header(rows, line_header)
+  has_overlaps = rows.first() is some(first) and first.cells.size > 4
+  header = if has_overlaps { "{line_header},overlap_m" } else { line_header }
+  check_header(rows, header)
 
   var line = Line.new(), names = Set<Text>()
   for row in rows[1..] {
-    if row.cells.size != 4 { fail row.mistake("a block needs 4 cells: {line_header}") }
+    if not 4 <= row.cells.size <= rows[0].cells.size {
+      count = if has_overlaps { "4 or 5" } else { "4" }
+      fail row.mistake("a block needs {count} cells: {header}")
+    }
 
     signal = row.new_name("signal", edit names)
     length = row.length(1)
     gradient = row.number<Gradient>(2, "a gradient")
     speed = Speed.of(row.number<Kmh>(3, "a speed"))
       else fail row.mistake("a block's speed has to be above 0, and at most a billion km/h")
-    line.add(signal, length, gradient, speed) catch _ {
+    overlap = row.overlap()
+    line.add(signal, length, gradient, speed, overlap) catch _ {
       fail row.mistake("the line is longer than a billion metres")
     }
   }

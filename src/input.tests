@@ -148,6 +148,36 @@ test "a block's numbers have to be in range" {
     == "3: the line is longer than a billion metres"
 }
 
+const overlap_header = "signal,length_m,gradient_permille,speed_kmh,overlap_m\n"
+
+test "an overlap is read exactly, and may be empty or left out" {
+  rows = "A,1,0,80,45.125\nB,1,0,80,\nC,1,0,80\nD,1,0,80,0,,\nE,1,0,80, \u{a0}\nF,1,0,80, 1e9 "
+  expect read_line("{overlap_header}{rows}").blocks.map(block => block.signal_overlap)
+    == [45.125, none, none, 0, none, 1_000_000_000]
+}
+
+test "an overlap has to be exact and in range, even the first signal's" {
+  (before, line_number) = each(("", 2), ("A,1000,0,80\n", 3))
+  for bad in ["-0.001", "1000000000.001"] {
+    expect line_refusal("{overlap_header}{before}B,1000,0,80,{bad}")
+      == "{line_number}: an overlap has to be from 0 to a billion metres"
+  }
+
+  for bad in ["45.0001", "1e-4", "45 m", "-"] {
+    expect line_refusal("{overlap_header}{before}B,1000,0,80,{bad}")
+      == "{line_number}: can't read \"{bad}\" as an overlap with at most 3 decimal places"
+  }
+}
+
+test "a fifth column has to be headed overlap_m, and there's no sixth" {
+  (four, five) = (header.trim(), overlap_header.trim())
+  expect line_refusal("{four},{each("overlap_yd", "Overlap_m", ",overlap_m", "overlap_m,note")}")
+    == "1: the first row has to be {five}"
+  expect line_refusal("{four}{each("", ",")}\nA,1000,0,80,45") == "2: a block needs 4 cells: {four}"
+  expect line_refusal("{overlap_header}{each("A,1000,0", "A,1000,0,80,45,1", "A,1000,0,80,,45")}")
+    == "2: a block needs 4 or 5 cells: {five}"
+}
+
 const train_top = "length_m,200\nspeed_kmh,-10,0\n"
 
 fn train_refusal(text: Str) -> Text {

@@ -14,10 +14,10 @@ import ./warnings
 
 // Works out how closely trains can follow one another, always rounding toward safety.
 data Options {
-  line: cli.File,       // CSV with the columns signal,length_m,gradient_permille,speed_kmh
+  line: cli.File,       // CSV with columns signal,length_m,gradient_permille,speed_kmh[,overlap_m]
   train: cli.File,      // CSV with the train's length and its braking table
   sighting: Time,       // how long the driver needs to read a signal
-  overlap: Distance,    // how much track is kept clear beyond a signal
+  overlap: Distance,    // how much track is kept clear beyond a signal with no overlap_m
   acceleration: Rate?,  // the train's gentlest acceleration on the line, in m/s²
   deceleration: Rate?,  // its gentlest slowing for a stop or a lower speed, in m/s²
   stations: cli.File?,  // CSV with the columns station,signal,distance_m,dwell_s
