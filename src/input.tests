@@ -2,6 +2,7 @@ import random { Rng }
 import ./samples { sample_train }
 
 const header = "signal,length_m,gradient_permille,speed_kmh\n"
+const overlap_header = "signal,length_m,gradient_permille,speed_kmh,overlap_m\n"
 
 // Returns the line number and the message with which a file is refused.
 fn refusal(read_file: fn() fails Mistake) -> Text {
@@ -22,15 +23,22 @@ test "a line is read exactly" {
 
 // The longest of these lines is within the limit on the whole.
 type AnyLength = Length where it <= 1_000_000
-data AnyBlock { length: AnyLength, gradient: Gradient, speed: Speed }
+data AnyBlock { length: AnyLength, gradient: Gradient, speed: Speed, overlap: Distance? }
 type AnyBlocks = List<AnyBlock> where 1 <= it.size <= 1000
 
 test "any blocks are read back as they were written" (blocks: AnyBlocks) {
-  var text = Text(header)
-  for index, it in blocks { text.add("S{index},{it.length},{it.gradient},{it.speed}\n") }
-  expect read_line(text).blocks
-      .map(it => AnyBlock { length: it.end - it.start, gradient: it.gradient, speed: it.speed })
-    == blocks
+  var text = Text(if blocks.any(it => it.overlap is not none) { overlap_header } else { header })
+  for index, it in blocks {
+    overlap = if it.overlap is some(own) { ",{own}" } else { "" }
+    text.add("S{index},{it.length},{it.gradient},{it.speed}{overlap}\n")
+  }
+
+  expect blocks == read_line(text).blocks.map(it => AnyBlock {
+    length: it.end - it.start,
+    gradient: it.gradient,
+    speed: it.speed,
+    overlap: it.signal_overlap,
+  })
 }
 
 test "a spreadsheet's marks and padding are accepted" {
@@ -147,8 +155,6 @@ test "a block's numbers have to be in range" {
   expect line_refusal("{header}A,1e9,0,80\nB,1,0,80")
     == "3: the line is longer than a billion metres"
 }
-
-const overlap_header = "signal,length_m,gradient_permille,speed_kmh,overlap_m\n"
 
 test "an overlap is read exactly, and may be empty or left out" {
   rows = "A,1,0,80,45.125\nB,1,0,80,\nC,1,0,80\nD,1,0,80,0,,\nE,1,0,80, \u{a0}\nF,1,0,80, 1e9 "

@@ -742,3 +742,44 @@ test "rates and each further stop never shorten a headway, or change a warning o
     }
   })
 }
+
+test "overlaps that are empty or the usual one give the report of a line without them" (
+  drawn: AnyWorld,
+  seed: u64?,
+  is_filled: [Bool; 12],
+) with scenarios {
+  with_example(() => {
+    plain = drawn.world().with_overlaps(none)
+    var world = if seed is some(given) { plain.with_driving(given) } else { plain }
+    expected = run_world(world)
+    for index in 0..world.sections.size {
+      if is_filled[index] { world.sections[index].overlap = world.overlap }
+    }
+
+    expect run_world(world) == expected
+  })
+}
+
+test "overlaps never change a warning or a stopping distance" (drawn: AnyWorld) with scenarios {
+  with_example(() => {
+    world = drawn.world()
+    expected = signal_rows(run_world(world.with_overlaps(none)).stdout).map(row => cells_in(row))
+    for other in [world, world.with_overlaps(0), world.with_overlaps(5_000_000)] {
+      rows = signal_rows(run_world(other).stdout).map(row => cells_in(row))
+      expect rows.size == expected.size
+      for signal, cells in rows { expect cells[..4] == expected[signal][..4] }
+    }
+  })
+}
+
+test "a longer overlap never shortens a headway" (drawn: AnyWorld, seed: u64?, pick: u8, more: u16)
+    with scenarios {
+  with_example(() => {
+    var world = if seed is some(given) { drawn.world().with_driving(given) } else { drawn.world() }
+    before = figures(world)
+    signal = Int(pick) % world.sections.size
+    overlap = world.sections[signal].overlap else world.overlap
+    world.sections[signal].overlap = overlap + Int(more) * 20
+    for index, after in figures(world) { expect after.headway >= before[index].headway }
+  })
+}

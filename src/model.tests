@@ -6,7 +6,12 @@ import ./worlds { Cell, Driven, Section, World, decimal }
 
 // Returns where the leading train's head is when a block becomes free.
 fn freed_at(world: World, block: Int) -> Int {
-  world.start(block + 1) + world.overlap + world.train_length
+  var overlap = world.overlap
+  for signal, section in world.sections {
+    if signal == block + 1 and section.overlap is some(own) { overlap = own }
+  }
+
+  world.start(block + 1) + overlap + world.train_length
 }
 
 // Returns the sections that the train touches as its head runs between two points.
@@ -117,6 +122,11 @@ fn watched(warnings: [(Int, Int)?], signal: Int) -> List<Int> {
   blocks
 }
 
+// Returns the one of those that's freed last, and the furthest if several are.
+fn awaited(world: World, blocks: [Int]) -> Int {
+  blocks.max_by(block => (freed_at(world, block), block)) else panic("a signal watches its own")
+}
+
 fn all_warnings(world: World) -> List<(Int, Int)?> {
   List.filled_by(world.sections.size, signal => warning(world, signal))
 }
@@ -146,7 +156,7 @@ fn outside(what: Str, value: Int, listed: [Int], unit: Str) -> Text? {
 // it whose sighting times put a signal's headway just on a second and just over it.
 pub fn with_close_calls(world: World, pick: u8) -> List<World> {
   signal = Int(pick) % world.sections.size
-  block = watched(all_warnings(world), signal).max() else panic("it watches its own")
+  block = awaited(world, watched(all_warnings(world), signal))
   (least, most) = if world.driven is some(driven) {
     allowed_milliseconds(world, driven, signal, block)
   } else {
@@ -204,7 +214,7 @@ pub fn expected_lines(world: World, printed: [Int] = []) -> List<Text> {
     var seconds = 0
     while freed.any(time => time > seconds * 1000 - world.sighting) { seconds += 1 }
     headways.push(seconds)
-    last_blocks.push(blocks[blocks.size - 1])
+    last_blocks.push(awaited(world, blocks))
   }
 
   instant = copy headways

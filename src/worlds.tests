@@ -65,16 +65,28 @@ pub data DrawnTable {
   gaps: DrawnGaps,  // used in turn, for how much longer a cell is than its milder neighbours
 }
 
+// A long overlap often reaches past the next block and its overlap.
+pub type DrawnOverlap = empty | short(DrawnGap) | long(DrawnLength)
+
+fn DrawnOverlap.value(self) -> Int? {
+  match self {
+    :empty => none
+    :short(gap) => gap.value()
+    :long(length) => length.value()
+  }
+}
+
 pub data DrawnWorld {
   sections: DrawnSections,
   braking: DrawnTable?,  // none for the usual table
   train_length: DrawnLength,
   overlap: DrawnGap,
+  signal_overlaps: List<DrawnOverlap>,  // for as many signals as it lasts
   sighting: Milliseconds,
 }
 
 // All of these numbers are in thousandths of the files' units.
-pub data Section { length: Int, gradient: Int, speed: Int }
+pub data Section { length: Int, gradient: Int, speed: Int, overlap: Int? = none }
 pub data Cell { speed: Int, gradient: Int, distance: Int }
 
 pub data Halt { name: Text, section: Int, distance: Int, dwell: Int }
@@ -155,6 +167,10 @@ fn DrawnWorld.world(self) -> World {
     speed: it.speed.value(),
   })
 
+  for index, drawn in @signal_overlaps.first_items(sections.size) {
+    sections[index].overlap = drawn.value()
+  }
+
   var cells =
     usual_cells.map(it => Cell { speed: it.0 * 1000, gradient: it.1 * 1000, distance: it.2 * 1000 })
 
@@ -208,7 +224,18 @@ fn even_world(seed: u64) -> DrawnWorld {
 
   train_length = even_length(edit rng)
   overlap = even_gap(edit rng)
-  DrawnWorld { sections, braking, train_length, overlap, sighting: rng.below(12_001) }
+  sighting = rng.below(12_001)
+  overlap_count = if rng.below(3) == 0 { 0 } else { section_count }
+  signal_overlaps = List.filled_by(overlap_count, _ => even_overlap(edit rng))
+  DrawnWorld { sections, braking, train_length, overlap, signal_overlaps, sighting }
+}
+
+fn even_overlap(edit rng: Rng) -> DrawnOverlap {
+  match rng.below(3) {
+    0 => :empty
+    1 => :short(even_gap(edit rng))
+    else => :long(even_length(edit rng))
+  }
 }
 
 fn even_nudge(edit rng: Rng) -> Nudge {
@@ -249,7 +276,7 @@ fn World.even_distances(self, section: Section, edit rng: Rng) -> List<Int> {
     near = match rng.below(5) {
       0 => 0
       1 => section.length
-      2 => @overlap + @train_length
+      2 => (section.overlap else @overlap) + @train_length
       3 => distances.last() else @train_length
       else => rng.below(section.length)
     }
@@ -293,6 +320,11 @@ pub fn World.cut(self, first: Int, end: Int) -> World {
   part
 }
 
+// Returns the world with the same overlap at every signal, or with none of their own.
+pub fn World.with_overlaps(self, overlap: Int?) -> World {
+  World { ..self, sections: @sections.map(it => Section { ..it, overlap }) }
+}
+
 // Writes a count of thousandths as a decimal, with no more places than it needs.
 pub fn decimal(thousandths: Int) -> Text {
   sign = if thousandths < 0 { "-" } else { "" }
@@ -303,9 +335,11 @@ pub fn decimal(thousandths: Int) -> Text {
 }
 
 pub fn World.line_file(self) -> Text {
-  var text = "signal,length_m,gradient_permille,speed_kmh\n"
+  heading = if @sections.any(it => it.overlap is not none) { ",overlap_m" } else { "" }
+  var text = "signal,length_m,gradient_permille,speed_kmh{heading}\n"
   for index, it in @sections {
-    text.add("S{index},{decimal(it.length)},{decimal(it.gradient)},{decimal(it.speed)}\n")
+    text.add("S{index},{decimal(it.length)},{decimal(it.gradient)},{decimal(it.speed)}")
+    text.add(if it.overlap is some(own) { ",{decimal(own)}\n" } else { "\n" })
   }
 
   text
