@@ -21,6 +21,17 @@ expect_line 'Line headway: 118 s'
 expect_line 'Limiting block: S500001, which holds signal S499998'
 test "$(grep -c '^S[0-9]' out)" = 1000000
 
+# The same line with an overlap at every signal. The one of 3 km reaches past the next block's, and
+# makes a run of 6,200 m.
+awk -v header="$header,overlap_m" 'BEGIN {
+  print header
+  for (i = 1; i <= 1000000; i++) print "S" i ",1000,0,144," (i == 500000 ? 3000 : i % 200)
+}' > line.csv
+"$PROGRAM" line.csv train.csv --sighting 8 --overlap 180 > out
+expect_line 'Line headway: 163 s'
+expect_line 'Limiting block: S499999, which holds signal S499997'
+test "$(grep -c '‰) *S499999 ' out)" = 3
+
 # A braking table of a million rows, of which the line needs the last.
 awk 'BEGIN {
   print "length_m,200"
@@ -42,6 +53,12 @@ expect_line 'Trains an hour: 0 (provisional)'
 rates='--acceleration 0.01 --deceleration 0.01'
 "$PROGRAM" line.csv train.csv --sighting 1e9 --overlap 1e9 $rates > out
 expect_line 'Line headway: 10801000000000 s (provisional)'
+
+# The longest overlap at the second signal outlasts the last block, and makes a run of 2.5 billion.
+printf '%s,overlap_m\nA,5e8,0,0.001\nB,5e8,0,0.001,1e9\n' "$header" > line.csv
+"$PROGRAM" line.csv train.csv --sighting 1e9 --overlap 0 $rates > out
+expect_line 'Line headway: 9001000000000 s (provisional)'
+expect_line 'Limiting block: A, which holds signal A'
 
 # Three billion metres at 1,000 km/h take 10,800,000 s. Stopping from that speed loses 13,888.9 s,
 # and so does reaching it again. A second stop a millimetre on takes 0.6 s more.
