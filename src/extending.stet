@@ -27,6 +27,7 @@ spec fn Lines.agree(self) -> Bool {
         and same.end.units == @shift() + block.end.units
         and same.gradient == block.gradient
         and same.speed == block.speed
+        and same.signal_overlap == block.signal_overlap
     }
 }
 
@@ -87,22 +88,33 @@ pub proof fn more_blocks_change_only_provisional_figures(
         if short_driving is some(given) { room_is_within(lines, given.rates, from.units, to.units) }
       }
 
-      // The signal waits for the same block, since that one still holds it and the next still
-      // doesn't.
-      last = before.waits_for
-      prove after.waits_for == lines.added + last by {
-        prove last + 1 < lines.short.blocks.size
+      // The signal waits for the same block. The short line's last doesn't hold it, so the same
+      // blocks do on both lines, and each has the same overlap past it.
+      last = lines.short.blocks.size - 1
+      prove after.waits_for == lines.added + before.waits_for by {
+        prove short.signals[last].warning is some(stop) and stop.from > index
         same_warning(lines, short, long, last)
-        same_warning(lines, short, long, last + 1)
-        prove short.signals[last + 1].warning is some(stop) and stop.from > index
-        prove long.signals[lines.added + last + 1].warning is some(stop)
+        prove long.signals[lines.added + last].warning is some(stop)
           and stop.from > lines.added + index
+        other = after.waits_for - lines.added
+        prove index <= other < last and before.waits_for < last
+        same_warning(lines, short, long, before.waits_for)
+        same_warning(lines, short, long, other)
+        same_overlap(lines, margins, before.waits_for)
+        same_overlap(lines, margins, other)
+        prove not headways.is_freed_before(lines.short, margins, before.waits_for, other)
+        prove not headways.is_freed_before(
+          lines.long,
+          margins,
+          after.waits_for,
+          lines.added + before.waits_for,
+        )
       }
 
       // So its run is the same, and takes the same time.
       long_from = lines.long.blocks[lines.added + index].start
       long_to: Position = long_from + after.run
-      prove after.run == before.run
+      prove after.run == before.run by { same_overlap(lines, margins, before.waits_for) }
       prove after.headway - after.lost == before.headway - before.lost by {
         same_time(lines, from, to, long_from, long_to)
         needed =

@@ -22,15 +22,21 @@ spec fn Traffic.departure(self, millimetres: Int) -> Int {
   @journey.departures.get(millimetres) else 0
 }
 
+// Returns the overlap of the signal that stands at the block's end, in millimetres.
+spec fn Traffic.overlap_past(self, block: Block) -> Int {
+  own = @line.blocks.first_where(next => next.start == block.end)?.signal_overlap
+  (own else @margins.overlap).units
+}
+
 spec fn Traffic.runs_through(self) -> Bool {
   @journey.is_prompt(@line, @train.length, @driving) and every block in @line.blocks {
-    block.end.units + @margins.overlap.units + @train.length.units < @journey.departures.size
+    block.end.units + @overlap_past(block) + @train.length.units < @journey.departures.size
   }
 }
 
 // Whether the first train's tail has cleared the overlap past the end of the block.
 spec fn Traffic.is_free(self, block: Block, now: Int) -> Bool {
-  tail = block.end.units + @margins.overlap.units
+  tail = block.end.units + @overlap_past(block)
   @departure(tail + @train.length.units) <= now
 }
 
@@ -80,7 +86,8 @@ pub proof fn a_following_train_never_sights_a_warning(traffic: Traffic, now: Int
   }
 }
 
-// By the time that a signal is sighted, every block is free as far as the one that it waits for.
+// By the time that a signal is sighted, the block that it waits for is free, and so is every block
+// that's freed before that one.
 proof fn free_when_sighted(traffic: Traffic, signal: Int, waits_for: Int, headway: Int, now: Int) {
   require traffic.runs_through()
   require headways.is_enough(
@@ -90,9 +97,17 @@ proof fn free_when_sighted(traffic: Traffic, signal: Int, waits_for: Int, headwa
   require traffic.is_sighting(traffic.line.blocks[signal], now)
 
   claim every index, block in traffic.line.blocks {
-    if index <= waits_for { traffic.is_free(block, now) }
+    if index == waits_for
+        or headways.is_freed_before(traffic.line, traffic.margins, index, waits_for) {
+      traffic.is_free(block, now)
+    }
   }
 
-  // The train only moves forward, so it has left the earlier blocks if it has left the furthest.
+  prove every index, block in traffic.line.blocks {
+    block.end.units + traffic.overlap_past(block)
+      == headways.overlap_end(traffic.line, traffic.margins, index)
+  }
+
+  // The train only moves forward, so it has cleared the other overlaps if it has cleared the last.
   prove traffic.is_free(traffic.line.blocks[waits_for], now)
 }

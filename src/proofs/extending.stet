@@ -47,6 +47,14 @@ proof fn same_stop(lines: Lines, short: Stop, long: Stop) {
   }
 }
 
+// Only the overlap past the short line's last block can change.
+proof fn same_overlap(lines: Lines, margins: Margins, block: Int) {
+  require lines.agree(), 0 <= block < lines.short.blocks.size - 1
+
+  claim headways.overlap_end(lines.long, margins, lines.added + block)
+    == lines.shift() + headways.overlap_end(lines.short, margins, block)
+}
+
 // Whether the train is all within the short line while its head runs between two points.
 spec fn Lines.have_room(self, from: Int, to: Int) -> Bool {
   @train.length.units <= from < to and @short.blocks.last() is some(last) and to <= last.end.units
