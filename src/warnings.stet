@@ -23,6 +23,18 @@ pub spec fn Stop.is_safe(self, line: Line, train: Train) -> Bool {
     }
 }
 
+// No safe stop from the same signal ends sooner, or goes by a milder entry.
+pub spec fn Stop.is_shortest(self, line: Line, train: Train) -> Bool {
+  every other: Stop {
+    if other.from == @from and other.is_safe(line, train) {
+      @to <= other.to
+        and @entry.speed <= other.entry.speed
+        and @entry.gradient >= other.entry.gradient
+        and @entry.distance <= other.entry.distance
+    }
+  }
+}
+
 pub spec fn is_within_table(line: Line, train: Train) -> Bool {
   every block in line.blocks {
     train.braking.covers_speed(block.speed) and train.braking.covers_gradient(block.gradient)
@@ -53,6 +65,7 @@ fn stop_from(line: Line, train: Train, from: Size) -> Stop? {
   proved require from < line.blocks.size, is_within_table(line, train)
 
   claim if result is some(stop) { stop.from == from and stop.is_safe(line, train) }
+  claim if result is some(stop) { stop.is_shortest(line, train) }
   claim every other: Stop {
     if other.from == from and other.is_safe(line, train) {
       result is some(stop) and stop.to <= other.to
@@ -99,6 +112,12 @@ pub fn find(line: Line, train: Train) -> List<Stop?> {
   claim if succeeds { are_in_order(result) }
   claim if succeeds {
     every signal, warning in result { is_nearest(warning, line, train, signal) }
+  }
+
+  claim if succeeds {
+    every warning in result {
+      if warning is some(stop) { stop.is_shortest(line, train) }
+    }
   }
 
   for block in line.blocks {
