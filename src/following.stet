@@ -103,11 +103,6 @@ proof fn free_when_sighted(traffic: Traffic, signal: Int, waits_for: Int, headwa
     }
   }
 
-  prove every index, block in traffic.line.blocks {
-    block.end.units + traffic.overlap_past(block)
-      == headways.overlap_end(traffic.line, traffic.margins, index)
-  }
-
   // The train only moves forward, so it has cleared the other overlaps if it has cleared the last.
   prove traffic.is_free(traffic.line.blocks[waits_for], now)
 }

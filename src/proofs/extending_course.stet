@@ -76,7 +76,6 @@ proof fn same_entry(courses: Courses, short: Leg, long: Leg, short_limit: Int, l
     }
   } by {
     if i >= lines.added {
-      prove i - lines.added < lines.short.blocks.size - 1
       prove short_limit
         <= course.reached_from(lines.short.blocks[i - lines.added], rates, short_tail)
     } else {
@@ -127,12 +126,10 @@ proof fn same_exit(courses: Courses, short: Leg, long: Leg, short_limit: Int, lo
       short_limit <= course.slowed_for(block, rates, long.to.units)
     }
   } by {
-    prove i >= lines.added
     if i <= lines.added + last {
       prove short_limit
         <= course.slowed_for(lines.short.blocks[i - lines.added], rates, short.to.units)
     } else {
-      prove block.start >= lines.long.blocks[lines.added + last].end
       room = lines.short.blocks[last].end.units - short.to.units
       more_room(
         block.speed.units * 1000,
