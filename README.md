@@ -30,9 +30,10 @@ The sighting time is in seconds and the overlap in metres. Both are required. Th
 
 Each row says two things. The first columns are about stopping a train when this signal is at
 danger: where the warning has to start, the signal by which a train that brakes there is standing,
-and the table's entry that says so. The rest are about this signal's headway: the furthest block
-that has to be free for it to be clear, and how far the leading train runs from the signal until
-then. The limiting block is the one that the first signal with the longest headway waits for.
+and the table's entry that says so. The rest are about this signal's headway: the block that's
+freed last, of those that have to be free for it to be clear, and how far the leading train runs from
+the signal until then. The limiting block is the one that the first signal with the longest headway
+waits for.
 
 To count the time that's lost slowing, standing and accelerating, give the train's rates, and any
 stations:
@@ -74,6 +75,18 @@ its start. If its gradient varies, give the steepest fall, and if its speed vari
     S1,1200,0,120
     S3,1100,2.5,120
 
+A fifth column, headed exactly `overlap_m`, may give a signal its own overlap. It's the track kept
+clear beyond that row's signal, so **it serves the block that ends there, which is the row before.**
+Here the 45 m is past the end of block S9:
+
+    signal,length_m,gradient_permille,speed_kmh,overlap_m
+    S9,800,0,80,
+    S11,1100,5,120,45
+
+It's in metres, with the same limits as `--overlap`, and 0 means no overlap. A cell that's empty or left
+out means `--overlap`, which is also the overlap past the last block. The first signal's figure is
+checked, but changes nothing, since no block ends there.
+
 **The train** has its length, and then its braking table: stopping distances in metres, with a column
 for each gradient and a row for each speed, both in rising order and with no gaps.
 
@@ -103,6 +116,8 @@ from 0 to 3,600 s. A block may have several stops, and the file may have none.
   is free when the leading train's tail has cleared the overlap past its end. The headway is the time
   from the signal to that point, plus the sighting time, rounded up to a second. Trains an hour are
   rounded down.
+- **The block that's waited for** is the one that's freed last. That's usually the furthest, but a long
+  overlap can reach past the next block and its overlap, and then it's the nearer one.
 - **Running time.** Both trains keep to the lowest speed of the blocks that they're in, head to tail.
   **Without rates, time spent accelerating, slowing or standing isn't counted. Don't enter a lower or
   an average speed to allow for it.** The same speed gives the stopping distance, so the warning could
@@ -128,25 +143,32 @@ from 0 to 3,600 s. A block may have several stops, and the file may have none.
 - **A following train never sights a warning,** if both trains make the same journey at the line's
   speeds. At the line's headway or later, each signal is clear for the whole of the sighting time. A
   signal is clear only once the leading train's tail has cleared the overlap past its block, and past
-  every block that it warns of. src/following.stet states this, with no rounding in the trains' times.
+  every block that it warns of. Each overlap is that of the signal at the block's end, or else
+  `--overlap`. src/following.stet states this, with no rounding in the trains' times.
 - **That holds with rates too,** for a journey that's nowhere slower than a train could be by
   accelerating, holding a speed, slowing and standing, within the rates, speeds and stops entered.
   src/journeys.stet says what that means.
 - **Rates and stations never shorten a headway,** and never change a warning, its mark, a run or the
   block that a signal waits for. The time lost is the difference between the two headways.
   src/lengthening.stet states this.
+- **Overlaps never change a warning,** its mark, the signal that a train stops by or its stopping
+  distance. And if every signal's overlap is empty or equal to `--overlap`, each signal waits for the
+  furthest block that holds it, and its run ends as the tail clears `--overlap` past that block.
+  src/overlapping.stet states both.
 - Each warning leaves room for an entry of the braking table whose speed and gradient are at least as
   bad as in every block that the train touches until it has stopped. No nearer signal leaves such
-  room, and a warning is "before the line" only if no signal of the line does.
+  room, and a warning is "before the line" only if no signal of the line does. "Stops by" is the first
+  signal that will do, and the entry is the mildest that will.
 - A higher speed or a steeper fall never looks up a shorter distance.
 - A line is given headways if, and only if, every block is within the braking table, some signal has
   room for a warning and, with rates, no block is above 1,000 km/h.
 - Without rates, a running time is never shorter than the exact time of the whole run. It's the sum of
   the stretches at one speed, each at the full speed that the method allows, and rounded up to a
   millisecond.
-- A signal waits for the furthest block that holds it. Its headway is the sighting time plus the
-  running time, rounded up to a second. With rates, it's the longer of the headways with them and
-  without. The line's headway is the longest, and the first signal that has it is the limiting one.
+- Of the blocks that hold a signal, it waits for the one that's freed last, or the furthest if they tie.
+  Its run ends as that block is freed. Its headway is the sighting time plus the running time, rounded
+  up to a second. With rates, it's the longer of the headways with them and without. The line's headway
+  is the longest, and the first signal that has it is the limiting one.
 - A signal's headway is provisional just if the signal is near the start, the run passes the line's
   end or, with rates, it lacks room at an end. A warning is provisional just if it starts at a signal
   near the start.
@@ -174,14 +196,15 @@ the track beyond the ends to be like the end blocks. They trust the braking tabl
   stop to the stations is proved to keep it as it's given.
 - That a running time with rates is no longer than it has to be: rounding adds at most a hundredth of a
   second for each stretch, and a run at one steady speed keeps its headway.
-- That one more stop never shortens a headway.
+- That one more stop, or a longer overlap, never shortens a headway.
+- That the whole report is the same without the overlaps' column as with one whose cells are all empty
+  or equal to `--overlap`, and that the first signal's overlap changes nothing.
 - The report's text: that the right results, marks and stations are put in its rows and summary, its
   closing note, and the reason that's given for a refusal.
-- That "Stops by" is the first signal that will do, and the entry shown is the mildest that will.
-- The exit codes, a line of a million blocks of a kilometre each, with a stop in each and without, and
-  a table of a million rows.
+- The exit codes, a line of a million blocks of a kilometre each, with a stop or an overlap in each and
+  without, and a table of a million rows.
 
-The tests run the whole command on generated files, with drawn braking tables, numbers to a
+The tests run the whole command on generated files, with drawn braking tables and overlaps, numbers to a
 thousandth, and sighting times that put a headway within a millisecond of a whole second. They compare
 every cell of the report with a slow model's, and check the printed headways against exact fractions.
 With rates, the model works in floating point, and allows for the rounding above.
