@@ -139,56 +139,60 @@ from 0 to 3,600 s. A block may have several stops, and the file may have none.
   speed after it.
 
 ## What's proved, and what's tested
-**Proved,** for every line, train and list of stations once they've been read:
-- **A following train never sights a warning,** if both trains make the same journey at the line's
-  speeds. At the line's headway or later, each signal is clear for the whole of the sighting time. A
-  signal is clear only once the leading train's tail has cleared the overlap past its block, and past
-  every block that it warns of. Each overlap is that of the signal at the block's end, or else
-  `--overlap`. src/following.stet states this, with no rounding in the trains' times.
-- **That holds with rates too,** for a journey that's nowhere slower than a train could be by
-  accelerating, holding a speed, slowing and standing, within the rates, speeds and stops entered.
-  src/journeys.stet says what that means.
-- **Rates and stations never shorten a headway,** and never change a warning, its mark, a run or the
-  block that a signal waits for. The time lost is the difference between the two headways.
-  src/lengthening.stet states this.
-- **Overlaps never change a warning,** its mark, the signal that a train stops by or its stopping
-  distance. And if every signal's overlap is empty or equal to `--overlap`, each signal waits for the
-  furthest block that holds it, and its run ends as the tail clears `--overlap` past that block.
-  src/overlapping.stet states both.
-- Each warning leaves room for an entry of the braking table whose speed and gradient are at least as
-  bad as in every block that the train touches until it has stopped. No nearer signal leaves such
-  room, and a warning is "before the line" only if no signal of the line does. "Stops by" is the first
-  signal that will do, and the entry is the mildest that will.
+The proofs are about the figures that are worked out, for every line, train and list of stations.
+Reading the files' cells, and putting the figures into the report's text, are only tested.
+
+**Proved of warnings:**
+- **Each warning leaves room to stop,** by an entry of the braking table that's at least as fast and as
+  steeply downhill as every block that the train touches until it has stopped.
+- No nearer signal leaves such room, and a warning is "before the line" only if no signal of the line
+  does. "Stops by" is the first signal that will do, and the entry is the mildest that will.
 - A higher speed or a steeper fall never looks up a shorter distance.
-- A line is given headways if, and only if, every block is within the braking table, some signal has
-  room for a warning and, with rates, no block is above 1,000 km/h.
-- Without rates, a running time is never shorter than the exact time of the whole run. It's the sum of
-  the stretches at one speed, each at the full speed that the method allows, and rounded up to a
-  millisecond.
-- Of the blocks that hold a signal, it waits for the one that's freed last, or the furthest if they tie.
-  Its run ends as that block is freed. Its headway is the sighting time plus the running time, rounded
-  up to a second. With rates, it's the longer of the headways with them and without. The line's headway
-  is the longest, and the first signal that has it is the limiting one.
+- **Overlaps, rates and stations never change a warning,** its provisional mark, the signal that a train
+  stops by or its stopping distance (src/overlapping.stet and src/lengthening.stet).
+
+**Proved of headways:**
+- **A following train never sights a warning,** if it makes the same journey as the leading train, at
+  least the line's headway later. For the whole of a signal's sighting time, the leading train's tail is
+  clear of the overlap past that signal's block, and past every block that it warns of. Each overlap is
+  that of the signal at the block's end, or else `--overlap` (src/following.stet).
+- Of those blocks, a signal waits for the one that's freed last, or the furthest if they tie. Its run ends
+  as that block is freed. If every overlap is empty or equal to `--overlap`, it's always the furthest.
+- A signal's headway is the sighting time plus the time of its run, rounded up to a second. The line's
+  headway is the longest, and the first signal that has it is the limiting one.
+- A run's time is never rounded down. Without rates, each stretch at one speed is timed at the full
+  speed that's allowed, and rounded up to a millisecond.
+- **A headway with rates and stations is never shorter than the one with neither,** since the longer of
+  the two is used. "Lost" is the difference. The run and the block that's waited for stay the same.
+- A headway is never turned into more trains than fit in an hour.
+
+**Proved of provisional figures:**
 - A signal's headway is provisional just if the signal is near the start, the run passes the line's
   end or, with rates, it lacks room at an end. A warning is provisional just if it starts at a signal
   near the start.
-- **Adding blocks at either end,** with or without stations in them, changes no signal's headway, and
-  moves no warning from the signal named for it, unless that figure was provisional or the longer line
-  is refused. src/extending.stet states this, with rates and without. It doesn't cover the line's
-  headway.
-- A headway is never turned into more trains than fit in an hour.
-- Working out the headways always ends, with no overflow or other panic.
-- A report is made from the line, the train and the stations that were read, and the margins and rates
-  that were given. It's printed whole if the run succeeds, and none of it is printed if they're refused.
+- **Adding blocks at either end changes no signal's unmarked headway,** and moves no unmarked warning from
+  the signal named for it. That holds with rates, and with stations in the new blocks, so long as the
+  longer line isn't refused. It doesn't cover the line's headway (src/extending.stet).
 
-It's also proved that every row that's found in the train's file, after the first two, becomes a row
-of the braking table, in order and however many there are.
+**Proved of the command:**
+- Once its files are read, a line is given headways just if every block is within the braking table, some
+  signal has room for a warning and, with rates, no block is above 1,000 km/h.
+- Working out the headways always ends, with no overflow or other crash.
+- Every row that's found in the train's file, after the first two, becomes a row of the braking table, in
+  order and however many there are.
+- A report is made from the files that were read and the options that were given. It's printed whole if
+  the command succeeds, and none of it is printed if they're refused.
 
-**Where the proofs stop.** A headway is enough only if trains are never slower than the speeds entered,
-so without rates, time lost accelerating, slowing or standing isn't covered. With rates, it's enough only
-if they manage those rates, and stand no longer than the dwells. A warning is enough only if they're
-never faster than the speeds. The proofs know of no signals or stations but those in the files, and take
-the track beyond the ends to be like the end blocks. They trust the braking table's figures.
+**Where the proofs stop:**
+- **Both trains have to make the same journey.** A following train that runs faster than the leading one,
+  or stands for less time, may catch it up and sight a warning.
+- **That journey has to lose no time.** Without rates, it's never slower than the speeds entered, so
+  accelerating, slowing and standing aren't covered. With rates, it's nowhere slower than the rates,
+  speeds and dwells entered allow (src/journeys.stet). Neither covers a lower limit on part of a block.
+- A warning is enough only if trains are never faster than the speeds entered, and the braking table's
+  figures are right.
+- The proofs know of no signals or stations but those in the files, and take the track beyond the ends to
+  be like the end blocks.
 
 **Only tested:**
 - Reading the options, splitting the files into rows and reading their cells, and refusing a repeated
