@@ -550,6 +550,22 @@ test "a mistake in the overlaps names the file and line" with scenarios {
   })
 }
 
+test "a decimal comma isn't read as a speed and an overlap" with scenarios {
+  with_example(() => {
+    write_file("train.csv", example_train.replace("\n40,", "\n0,0,0,0,0\n40,"))
+
+    // If the other rows leave their fifth cell out, the first of them is the mistake.
+    (end, line_number, count) = each(("\n", 2, 4), (",\n", 5, 6))
+    rows = example_line.trim_prefix(header).replace("S7,900,-4,", "S7,900,-4,5,").replace("\n", end)
+    write_file("line.csv", "{header.trim()},overlap_m\n{rows}")
+    expect run_command(usual) == stopped(
+      1,
+      "line.csv:{line_number}: a block needs 5 cells, as the heading has, but this row has {count}"
+        + " (an empty overlap still needs its comma)",
+    )
+  })
+}
+
 test "the help mentions the overlaps' column" with scenarios {
   with_example(() => {
     expect run_command("--help").stdout.contains("speed_kmh[,overlap_m]")
