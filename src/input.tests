@@ -1,5 +1,6 @@
 import random { Rng }
 import ./samples { sample_train }
+import ./worlds { AnyWorld }
 
 const header = "signal,length_m,gradient_permille,speed_kmh\n"
 const overlap_header = "signal,length_m,gradient_permille,speed_kmh,overlap_m\n"
@@ -184,6 +185,51 @@ test "a fifth column has to be headed overlap_m, and there's no sixth" {
     == "2: a block needs 4 or 5 cells: {five}"
 }
 
+type Padding = Int where 0 <= it <= 3
+type CellCount = Int where 1 <= it <= 9
+
+// A row is blank, or has as many cells as the heading, or has any number of them.
+type AnyRow = blank(CellCount) | regular(Distance?) | any_width(Distance?, CellCount)
+type AnyRows = List<AnyRow> where it.size <= 8
+
+test "with overlaps, blocks are read just if each row has as many cells as the heading" (
+  padding: Padding,
+  rows: AnyRows,
+  has_crlf: Bool,
+) {
+  (width, end) = (5 + padding, if has_crlf { "\r\n" } else { "\n" })
+  var text = "{overlap_header.trim()}{",".repeat(padding)}{end}"
+  var overlaps = List<Distance?>(), mistakes = List<Text>()
+  for index, row in rows {
+    (overlap, count) = match row {
+      :blank(blanks) => {
+        text.add("{",".repeat(blanks - 1)}{end}")
+        continue
+      }
+      :regular(own) => (own, width)
+      :any_width(own, drawn) => (own, Int(drawn))
+    }
+
+    var cells: List<Text> = ["S{index}", "1000", "0", "80", overlap.map(it => "{it}") else ""]
+    cells.grow_to(9, "")
+    text.add("{cells[..count].join(",")}{end}")
+    overlaps.push(overlap)
+    if count != width {
+      mistakes.push(
+        "{index + 2}: a block needs {width} cells, as the heading has, but this row has {count}"
+      )
+    }
+  }
+
+  if mistakes.first() is some(first) {
+    expect line_refusal(text) == "{first} (an empty overlap still needs its comma)"
+  } else if overlaps.is_empty() {
+    expect line_refusal(text) == "0: there are no blocks"
+  } else {
+    expect read_line(text).blocks.map(block => block.signal_overlap) == overlaps
+  }
+}
+
 const train_top = "length_m,200\nspeed_kmh,-10,0\n"
 
 fn train_refusal(text: Str) -> Text {
@@ -325,4 +371,24 @@ test "each stop has to be further along than the one before" {
   next = each("Zürich 1,20", "Zürich 1,19.999", "A,1000")
   expect stations_refusal("{stations_top}Ashby,Zürich 1,20,45\nBrook,{next},45")
     == "3: each stop has to be further along than the one before"
+}
+
+// Returns a copy of the file for each of its decimal points, with a comma in that one's place.
+fn with_decimal_commas(text: Str) -> List<Text> {
+  var slips = List<Text>()
+  for at, byte in text.bytes {
+    if byte == '.' { slips.push("{text[..at]},{text[at + 1..]}") }
+  }
+
+  slips
+}
+
+test "a decimal comma in any figure of any file is refused" (drawn: AnyWorld, seed: u64) {
+  world = drawn.world().with_driving(seed)
+  line = read_line(world.line_file())
+  for text in with_decimal_commas(world.line_file()) { expect line_refusal(text) != "accepted" }
+  for text in with_decimal_commas(world.train_file()) { expect train_refusal(text) != "accepted" }
+  for text in with_decimal_commas(world.stations_file()) {
+    expect read_stations(text, line) fails Mistake { .. }
+  }
 }

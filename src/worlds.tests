@@ -335,11 +335,13 @@ pub fn decimal(thousandths: Int) -> Text {
 }
 
 pub fn World.line_file(self) -> Text {
-  heading = if @sections.any(it => it.overlap is not none) { ",overlap_m" } else { "" }
+  has_overlaps = @sections.any(it => it.overlap is not none)
+  heading = if has_overlaps { ",overlap_m" } else { "" }
   var text = "signal,length_m,gradient_permille,speed_kmh{heading}\n"
   for index, it in @sections {
     text.add("S{index},{decimal(it.length)},{decimal(it.gradient)},{decimal(it.speed)}")
-    text.add(if it.overlap is some(own) { ",{decimal(own)}\n" } else { "\n" })
+    if has_overlaps { text.add(",{it.overlap.map(decimal) else ""}") }
+    text.add("\n")
   }
 
   text
