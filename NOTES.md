@@ -26,6 +26,8 @@
 10. A line without the `overlap_m` column, or whose overlaps are all empty or equal to `--overlap`, gets
     exactly the report that one overlap for the whole line gives.
 11. Overlaps never change a warning or a stopping distance.
+12. With the `overlap_m` column, no block is ever read from a row with more or fewer cells than the
+    heading's, counting empty ones at the end of both.
 
 ## Other rules
 - A block has one speed, its highest, which is used both for braking and for timing.
@@ -65,8 +67,9 @@
   read: case counts, but invisible characters, and how a space or an accent was typed, don't.
 - Stations' names follow the same rules, among themselves, so a station may share a signal's name. A
   station's row finds its signal by how the name reads.
-- Blank rows, spaces of any kind around a cell and empty cells at the end of a row are ignored.
-  Headers have to match exactly, so that other units or a swapped column can't slip through.
+- Blank rows and spaces of any kind around a cell are ignored. So are empty cells at the end of a row,
+  but for rule 12. A cell under an empty heading has to be empty.
+- Headers have to match exactly, so that other units or a swapped column can't slip through.
 - Only the first mistake is reported, and then no results are printed.
 - Every report ends with a note that says what a provisional figure is. It then gives the rates, or
   without them says that time lost slowing, standing or accelerating isn't counted.

@@ -83,9 +83,13 @@ Here the 45 m is past the end of block S9:
     S9,800,0,80,
     S11,1100,5,120,45
 
-It's in metres, with the same limits as `--overlap`, and 0 means no overlap. A cell that's empty or left
-out means `--overlap`, which is also the overlap past the last block. The first signal's figure is
-checked, but changes nothing, since no block ends there.
+It's in metres, with the same limits as `--overlap`, and 0 means no overlap. An empty cell means
+`--overlap`, which is also the overlap past the last block. The first signal's figure is checked, but
+changes nothing, since no block ends there.
+
+**An empty overlap still needs its comma.** With this column, a block's row is refused unless it has
+exactly as many cells as the heading's, counting empty ones at the end of both. That keeps a decimal
+comma from pushing the speed into the overlap's cell.
 
 **The train** has its length, and then its braking table: stopping distances in metres, with a column
 for each gradient and a row for each speed, both in rising order and with no gaps.

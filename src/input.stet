@@ -10,7 +10,8 @@ import ./units { Distance, Dwell, Gradient, Kmh, Length, Metres, Seconds, Speed 
 // `line_number` is none if the mistake is that something is missing from the file.
 pub data Mistake { line_number: Size?, message: Text }
 
-type Row { line_number: Size, cells: List<Text> } where cells.size > 0
+// `width` is how many cells the row has in the file, counting the empty ones at its end.
+type Row { line_number: Size, cells: List<Text>, width: Size } where cells.size > 0
 
 fn Row.mistake(self, take message: Text) -> Mistake {
   Mistake { line_number: @line_number, message }
@@ -28,7 +29,7 @@ fn read_rows(text: Str) -> List<Row> {
 
     last = reader.row.find_last_where(cell => not cell.is_blank()) else continue
     cells = reader.row[..last + 1].map(cell => Text(unicode.trim(cell)))
-    rows.push(Row { line_number: reader.line, cells })
+    rows.push(Row { line_number: reader.line, cells, width: reader.row.size })
   }
 }
 
@@ -75,7 +76,7 @@ fn check_header(rows: [Row], expected: Str) {
 
 const line_header = "signal,length_m,gradient_permille,speed_kmh"
 
-// Returns none if the cell is left out. An empty one is too, since it's the last in its row.
+// Returns none if the cell is empty. As the last in its row, it's then left out of `cells`.
 fn Row.overlap(self) -> Distance? {
   if @cells.size < 5 { return none }
   Distance.of(@number<Metres>(4, "an overlap"))
@@ -83,6 +84,15 @@ fn Row.overlap(self) -> Distance? {
 }
 
 pub fn read_line(text: Str) -> Line {
+  // With the overlaps' column, a line is only read from rows that are as wide as the heading.
+  claim if succeeds {
+    read_rows(text) returns file_rows
+      and result.blocks.size == file_rows.size - 1
+      and if file_rows[0].cells.size > 4 {
+        every row in file_rows { row.width == file_rows[0].width }
+      }
+  }
+
   rows = read_rows(text)
   has_overlaps = rows.first() is some(first) and first.cells.size > 4
   header = if has_overlaps { "{line_header},overlap_m" } else { line_header }
@@ -90,9 +100,15 @@ pub fn read_line(text: Str) -> Line {
 
   var line = Line.new(), names = Set<Text>()
   for row in rows[1..] {
+    // A decimal comma adds a cell, which would otherwise pass for an overlap.
+    if has_overlaps and row.width != rows[0].width {
+      counts = "{rows[0].width} cells, as the heading has, but this row has {row.width}"
+      fail row.mistake("a block needs {counts} (an empty overlap still needs its comma)")
+    }
+
     if not 4 <= row.cells.size <= rows[0].cells.size {
-      count = if has_overlaps { "4 or 5" } else { "4" }
-      fail row.mistake("a block needs {count} cells: {header}")
+      needed = if has_overlaps { "just its first 4 or 5 cells filled in" } else { "4 cells" }
+      fail row.mistake("a block needs {needed}: {header}")
     }
 
     signal = row.new_name("signal", edit names)

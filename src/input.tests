@@ -28,9 +28,10 @@ data AnyBlock { length: AnyLength, gradient: Gradient, speed: Speed, overlap: Di
 type AnyBlocks = List<AnyBlock> where 1 <= it.size <= 1000
 
 test "any blocks are read back as they were written" (blocks: AnyBlocks) {
-  var text = Text(if blocks.any(it => it.overlap is not none) { overlap_header } else { header })
+  has_overlaps = blocks.any(it => it.overlap is not none)
+  var text = Text(if has_overlaps { overlap_header } else { header })
   for index, it in blocks {
-    overlap = if it.overlap is some(own) { ",{own}" } else { "" }
+    overlap = if it.overlap is some(own) { ",{own}" } else if has_overlaps { "," } else { "" }
     text.add("S{index},{it.length},{it.gradient},{it.speed}{overlap}\n")
   }
 
@@ -157,14 +158,14 @@ test "a block's numbers have to be in range" {
     == "3: the line is longer than a billion metres"
 }
 
-test "an overlap is read exactly, and may be empty or left out" {
-  rows = "A,1,0,80,45.125\nB,1,0,80,\nC,1,0,80\nD,1,0,80,0,,\nE,1,0,80, \u{a0}\nF,1,0,80, 1e9 "
+test "an overlap is read exactly, and may be empty" {
+  rows = "A,1,0,80,45.125\nB,1,0,80,\nC,1,0,80,\"\"\nD,1,0,80,0\nE,1,0,80, \u{a0}\nF,1,0,80, 1e9 "
   expect read_line("{overlap_header}{rows}").blocks.map(block => block.signal_overlap)
     == [45.125, none, none, 0, none, 1_000_000_000]
 }
 
 test "an overlap has to be exact and in range, even the first signal's" {
-  (before, line_number) = each(("", 2), ("A,1000,0,80\n", 3))
+  (before, line_number) = each(("", 2), ("A,1000,0,80,\n", 3))
   for bad in ["-0.001", "1000000000.001"] {
     expect line_refusal("{overlap_header}{before}B,1000,0,80,{bad}")
       == "{line_number}: an overlap has to be from 0 to a billion metres"
@@ -181,8 +182,28 @@ test "a fifth column has to be headed overlap_m, and there's no sixth" {
   expect line_refusal("{four},{each("overlap_yd", "Overlap_m", ",overlap_m", "overlap_m,note")}")
     == "1: the first row has to be {five}"
   expect line_refusal("{four}{each("", ",")}\nA,1000,0,80,45") == "2: a block needs 4 cells: {four}"
-  expect line_refusal("{overlap_header}{each("A,1000,0", "A,1000,0,80,45,1", "A,1000,0,80,,45")}")
-    == "2: a block needs 4 or 5 cells: {five}"
+  expect line_refusal("{five},\n{each("A,1000,0,,,", "A,1000,0,80,45,1", "A,1000,0,80,,45")}")
+    == "2: a block needs just its first 4 or 5 cells filled in: {five}"
+}
+
+test "with overlaps, empty cells at the end of a row count, but a quoted comma doesn't" {
+  (row, count) = each(
+    ("A,1000,0", 3),
+    ("A,1000,0,80", 4),
+    ("\"A,1\",1000,0,80", 4),
+    ("A,1000,0,80,45,1", 6),
+    ("A,1000,0,80,,45", 6),
+    ("A,1000,0,80,0,,", 7),
+  )
+
+  expect line_refusal("{overlap_header}{row}")
+    == "2: a block needs 5 cells, as the heading has, but this row has {count}"
+      + " (an empty overlap still needs its comma)"
+}
+
+test "without overlaps, the heading and each row may have any number of empty cells at the end" {
+  expect read_line("{header.trim()}{each("", ",", ",,")}\nA,1,0,80{each("", ",", ",,,")}")
+    == read_line("{header}A,1,0,80")
 }
 
 type Padding = Int where 0 <= it <= 3

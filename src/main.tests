@@ -566,6 +566,38 @@ test "a decimal comma isn't read as a speed and an overlap" with scenarios {
   })
 }
 
+test "rows that are padded like the heading are read, and blank ones needn't be" with scenarios {
+  with_example(() => {
+    line = """
+      {header.trim()},overlap_m,,
+      S1,1200,0,120,400,,
+      S3,1100,2.5,120,,,
+      S5,1150,-12,120,180,,
+      ,,
+
+      S7,900,-4,120,,,
+      S9,800,0,80,1500,,
+      S11,1100,5,120,,,
+      S13,1200,0,120,,,
+      """
+    write_file("line.csv", "{line}\n".replace("\n", "\r\n"))
+    expect run_command(usual) == reported("""
+      Signal  Warning from      Stops by  Stopping distance        Waits for     Run  Headway
+      S1      before the line   -         -                        S3         2680 m     89 s  provisional
+      S3      S1 (provisional)  S3        1020 m (120 km/h, 0‰)    S7         4850 m    169 s  longest
+      S5      S3                S5        1020 m (120 km/h, 0‰)    S7         3750 m    136 s
+      S7      S3                S5        1020 m (120 km/h, 0‰)    S11        3180 m    119 s
+      S9      S5                S9        1380 m (120 km/h, -20‰)  S11        2280 m     92 s
+      S11     S7                S11       1380 m (120 km/h, -20‰)  S13        2680 m     92 s  provisional
+      S13     S11               S13       1020 m (120 km/h, 0‰)    S13        1580 m     56 s  provisional
+
+      Line headway: 169 s
+      Trains an hour: 21
+      Limiting block: S7, which holds signal S3
+      """)
+  })
+}
+
 test "the help mentions the overlaps' column" with scenarios {
   with_example(() => {
     expect run_command("--help").stdout.contains("speed_kmh[,overlap_m]")

@@ -55,7 +55,7 @@ rates='--acceleration 0.01 --deceleration 0.01'
 expect_line 'Line headway: 10801000000000 s (provisional)'
 
 # The longest overlap at the second signal outlasts the last block, and makes a run of 2.5 billion.
-printf '%s,overlap_m\nA,5e8,0,0.001\nB,5e8,0,0.001,1e9\n' "$header" > line.csv
+printf '%s,overlap_m\nA,5e8,0,0.001,\nB,5e8,0,0.001,1e9\n' "$header" > line.csv
 "$PROGRAM" line.csv train.csv --sighting 1e9 --overlap 0 $rates > out
 expect_line 'Line headway: 9001000000000 s (provisional)'
 expect_line 'Limiting block: A, which holds signal A'
