@@ -598,6 +598,57 @@ test "rows that are padded like the heading are read, and blank ones needn't be"
   })
 }
 
+test "a line's file that's cut short in its last overlap gets a check" with scenarios {
+  with_example(() => {
+    rows = example_line.trim_prefix(header).trim().replace("\n", ",\n")
+    write_file("line.csv", "{header.trim()},overlap_m\n{rows},18")
+    expect run_command(usual) == reported("""
+      Signal  Warning from      Stops by  Stopping distance        Waits for     Run  Headway
+      S1      before the line   -         -                        S3         2680 m     89 s  provisional
+      S3      S1 (provisional)  S3        1020 m (120 km/h, 0‰)    S7         3530 m    120 s  longest
+      S5      S3                S5        1020 m (120 km/h, 0‰)    S9         3230 m    120 s  longest
+      S7      S3                S5        1020 m (120 km/h, 0‰)    S11        3018 m    114 s
+      S9      S5                S9        1380 m (120 km/h, -20‰)  S11        2118 m     87 s
+      S11     S7                S11       1380 m (120 km/h, -20‰)  S13        2680 m     92 s  provisional
+      S13     S11               S13       1020 m (120 km/h, 0‰)    S13        1580 m     56 s  provisional
+
+      Line headway: 120 s
+      Trains an hour: 30
+      Limiting block: S7, which holds signal S3
+
+      Check: the line's file doesn't end in a line break, and may be cut short.
+      """)
+  })
+}
+
+test "a stations' file that's cut short in its last dwell gets a check" with scenarios {
+  with_example(() => {
+    write_file("line.csv", "{example_line}S15,1200,0,120\nS17,1200,0,120\n")
+    expect run_stations(with_rates, "Ashby,S9,780,4") == reported_with(
+      "0.5",
+      "0.6",
+      """
+        Signal  Warning from      Stops by  Stopping distance        Waits for  Calls at     Run  Lost  Headway
+        S1      before the line   -         -                        S3         -         2680 m   0 s     89 s  provisional
+        S3      S1 (provisional)  S3        1020 m (120 km/h, 0‰)    S7         -         3530 m   3 s    123 s  provisional
+        S5      S3                S5        1020 m (120 km/h, 0‰)    S9         Ashby     3230 m  51 s    171 s
+        S7      S3                S5        1020 m (120 km/h, 0‰)    S11        Ashby     3180 m  56 s    175 s  longest
+        S9      S5                S9        1380 m (120 km/h, -20‰)  S11        Ashby     2280 m  52 s    144 s
+        S11     S7                S11       1380 m (120 km/h, -20‰)  S13        -         2680 m  22 s    114 s
+        S13     S11               S13       1020 m (120 km/h, 0‰)    S15        -         2780 m   0 s     92 s  provisional
+        S15     S13               S15       1020 m (120 km/h, 0‰)    S17        -         2780 m   0 s     92 s  provisional
+        S17     S15               S17       1020 m (120 km/h, 0‰)    S17        -         1580 m   0 s     56 s  provisional
+
+        Line headway: 175 s
+        Trains an hour: 20
+        Limiting block: S11, which holds signal S7
+
+        Check: the stations' file doesn't end in a line break, and may be cut short.
+        """,
+    )
+  })
+}
+
 test "the help mentions the overlaps' column" with scenarios {
   with_example(() => {
     expect run_command("--help").stdout.contains("speed_kmh[,overlap_m]")
