@@ -1,7 +1,7 @@
 // These tests run the real main on a simulated machine.
 import server/scenarios { CommandResult, run_command, start_command, write_file }
 import ./model
-import ./worlds { AnyWorld, Driven, World, decimal }
+import ./worlds { AnyWorld, Driven, Endings, World, decimal }
 
 const example_line: Str = embed "../examples/line.csv"
 const example_train: Str = embed "../examples/train.csv"
@@ -665,10 +665,14 @@ test "a reader that goes away ends the tool with 141" with scenarios {
 
 fn single_spaced(row: Str) -> Text { row.words().list().join(" ") }
 
-fn run_world(world: World) -> CommandResult {
+fn write_world(world: World) {
   write_file("line.csv", world.line_file())
   write_file("train.csv", world.train_file())
   write_file("stations.csv", world.stations_file())
+}
+
+fn run_world(world: World) -> CommandResult {
+  write_world(world)
   run_command("line.csv train.csv {world.options()}")
 }
 
@@ -880,5 +884,33 @@ test "a longer overlap never shortens a headway" (drawn: AnyWorld, seed: u64?, p
     overlap = world.sections[signal].overlap else world.overlap
     world.sections[signal].overlap = overlap + Int(more) * 20
     for index, after in figures(world) { expect after.headway >= before[index].headway }
+  })
+}
+
+test "a file that's cut anywhere but after a line break is refused, or gets a check" (
+  drawn: AnyWorld,
+  seed: u64,
+  pick: u16,
+) with scenarios {
+  with_example(() => {
+    world = World { ..drawn.world().with_driving(seed), endings: Endings {} }
+    var files: List<(Str, Str, Text)> = [
+      ("line.csv", "line's", world.line_file()),
+      ("train.csv", "train's", world.train_file()),
+    ]
+    if world.driven?.halts is not none {
+      files.push(("stations.csv", "stations'", world.stations_file()))
+    }
+
+    for (name, owner, whole) in files {
+      part = whole[..whole.size - 1 - Int(pick) % whole.size]
+      write_world(world)
+      write_file(name, part)
+      outcome = run_command("line.csv train.csv {world.options()}")
+      if outcome.exit_code == 1 { continue }
+
+      expect outcome.exit_code == 0
+      expect outcome.stdout.contains("Check: the {owner} file") == not part.ends_with("\n")
+    }
   })
 }

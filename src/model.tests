@@ -202,6 +202,20 @@ fn calls_cell(world: World, signal: Int, block: Int) -> Text {
   if calls.is_empty() { "- " } else { "{calls.map(it => it.name).join(", ")} " }
 }
 
+// Returns the report's checks, and the blank line after them if there are any.
+fn check_lines(world: World) -> List<Text> {
+  cut_short = "file doesn't end in a line break, and may be cut short."
+  var lines = List<Text>()
+  if not world.endings.line.is_line_break { lines.push("Check: the line's {cut_short}") }
+  if not world.endings.train.is_line_break { lines.push("Check: the train's {cut_short}") }
+  if world.driven?.halts is not none and not world.endings.stations.is_line_break {
+    lines.push("Check: the stations' {cut_short}")
+  }
+
+  if not lines.is_empty() { lines.push("") }
+  lines
+}
+
 // Returns all of the report after its headings, with one space between words. With rates, rounding
 // may leave a choice of headways, and then it takes the one that's nearest to the printed one.
 pub fn expected_lines(world: World, printed: [Int] = []) -> List<Text> {
@@ -280,5 +294,6 @@ pub fn expected_lines(world: World, printed: [Int] = []) -> List<Text> {
       "Limiting block: S{last_blocks[limiting]}, which holds signal S{limiting}",
       "",
     ]
+    + check_lines(world)
     + note.lines().map(it => Text(it))
 }

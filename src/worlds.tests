@@ -76,6 +76,22 @@ fn DrawnOverlap.value(self) -> Int? {
   }
 }
 
+// What comes after the last cell of a file.
+pub table Ending | text: Str | is_line_break: Bool {
+  line_feed      | "\n"      | true
+  crlf           | "\r\n"    | true
+  blank_row      | "\n,,\n"  | true
+  nothing        | ""        | false
+  space          | "\n "     | false
+  commas         | "\n,,"    | false
+}
+
+pub data Endings {
+  line: Ending = :line_feed,
+  train: Ending = :line_feed,
+  stations: Ending = :line_feed,
+}
+
 pub data DrawnWorld {
   sections: DrawnSections,
   braking: DrawnTable?,  // none for the usual table
@@ -83,6 +99,7 @@ pub data DrawnWorld {
   overlap: DrawnGap,
   signal_overlaps: List<DrawnOverlap>,  // for as many signals as it lasts
   sighting: Milliseconds,
+  endings: Endings,
 }
 
 // All of these numbers are in thousandths of the files' units.
@@ -99,6 +116,7 @@ pub data World {
   overlap: Int,
   sighting: Int,
   driven: Driven? = none,
+  endings: Endings = Endings {},
 }
 
 pub fn World.start(self, section: Int) -> Int { @sections[..section].sum(it => it.length) }
@@ -189,6 +207,7 @@ fn DrawnWorld.world(self) -> World {
     cells,
     overlap: @overlap.value(),
     sighting: @sighting,
+    endings: @endings,
   }
 }
 
@@ -227,8 +246,16 @@ fn even_world(seed: u64) -> DrawnWorld {
   sighting = rng.below(12_001)
   overlap_count = if rng.below(3) == 0 { 0 } else { section_count }
   signal_overlaps = List.filled_by(overlap_count, _ => even_overlap(edit rng))
-  DrawnWorld { sections, braking, train_length, overlap, signal_overlaps, sighting }
+  endings = Endings {
+    line: even_ending(edit rng),
+    train: even_ending(edit rng),
+    stations: even_ending(edit rng),
+  }
+
+  DrawnWorld { sections, braking, train_length, overlap, signal_overlaps, sighting, endings }
 }
+
+fn even_ending(edit rng: Rng) -> Ending { Ending.all[rng.below(Ending.all.size)] }
 
 fn even_overlap(edit rng: Rng) -> DrawnOverlap {
   match rng.below(3) {
@@ -334,6 +361,8 @@ pub fn decimal(thousandths: Int) -> Text {
   "{sign}{thousandths.abs() / 1000}{point}{fraction}"
 }
 
+fn Ending.apply(self, file: Str) -> Text { "{file.trim_suffix("\n")}{@text}" }
+
 pub fn World.line_file(self) -> Text {
   has_overlaps = @sections.any(it => it.overlap is not none)
   heading = if has_overlaps { ",overlap_m" } else { "" }
@@ -344,7 +373,7 @@ pub fn World.line_file(self) -> Text {
     text.add("\n")
   }
 
-  text
+  @endings.line.apply(text)
 }
 
 pub fn World.train_file(self) -> Text {
@@ -354,7 +383,7 @@ pub fn World.train_file(self) -> Text {
     text.add("{decimal(row[0].speed)},{row.map(it => decimal(it.distance)).join(",")}\n")
   }
 
-  text
+  @endings.train.apply(text)
 }
 
 pub fn World.stations_file(self) -> Text {
@@ -363,7 +392,7 @@ pub fn World.stations_file(self) -> Text {
     text.add("{it.name},S{it.section},{decimal(it.distance)},{decimal(it.dwell)}\n")
   }
 
-  text
+  @endings.stations.apply(text)
 }
 
 pub fn World.options(self) -> Text {
