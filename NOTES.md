@@ -28,6 +28,8 @@
 11. Overlaps never change a warning or a stopping distance.
 12. With the `overlap_m` column, no block is ever read from a row with more or fewer cells than the
     heading's, counting empty ones at the end of both.
+13. A report has just the checks that its files call for, and they never change a figure, a mark or the
+    exit code.
 
 ## Other rules
 - A block has one speed, its highest, which is used both for braking and for timing.

@@ -110,6 +110,21 @@ from 0 to 3,600 s. A block may have several stops, and the file may have none.
     station,signal,distance_m,dwell_s
     Ashby,S9,780,45
 
+## Checks
+Some slips leave a file that's still valid. Where there's a sign of one, the report has a line about it,
+between the summary and the note on provisional figures. The figures and marks are those of the files
+as they stand, and the exit code is 0.
+
+    Check: the line's file doesn't end in a line break, and may be cut short.
+
+- Each file whose last character isn't a line feed is named: the line's, the train's and then the
+  stations'. Some editors save a whole file that way, but its last figure may have lost some digits.
+
+**These still go unnoticed,** and can give an unsafe figure:
+- A row with both a decimal comma and its fifth cell left out, such as `S7,900,-4,5,120` for a gradient
+  of -4.5. It has five cells, so it's read as 5 km/h with 120 m of overlap.
+- A file that's cut just after a line break.
+
 ## The method
 - **Stopping distance.** It's looked up for the highest speed and the steepest fall of any block that
   the train touches, from where its tail is at the warning to the signal that it stops by. Gradients

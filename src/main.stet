@@ -3,6 +3,7 @@
 import cli
 import io
 import system
+import ./checks
 import ./course
 import ./driving { Driving, Rates }
 import ./headways { Margins }
@@ -44,9 +45,10 @@ fn Options.rates(self) -> Rates? {
 // The ways that a run can fail. Each one holds the message for the user.
 type Failure = refused(Text) | read_failed(Text) | write_failed(Text)
 
-fn read_file<T: Owned>(file: cli.File, parse: fn(Str) -> T fails input.Mistake) -> T {
+// Returns what the file describes, and its text.
+fn read_file<T: Owned>(file: cli.File, parse: fn(Str) -> T fails input.Mistake) -> (T, Text) {
   text = io.read_text(file.path()) catch e { fail Failure.read_failed(e.unquoted()) }
-  parse(text) catch mistake {
+  parsed = parse(text) catch mistake {
     place = if mistake.line_number is some(number) {
       "{file.text()}:{number}"
     } else {
@@ -55,12 +57,14 @@ fn read_file<T: Owned>(file: cli.File, parse: fn(Str) -> T fails input.Mistake) 
 
     fail Failure.refused("{place}: {mistake.message}")
   }
+
+  (parsed, text)
 }
 
 fn run(options: Options) {
   // The report is of a plan for the line, the train and the stations that were read, and the given
   // margins and rates.
-  claim before report.text(line, plan, driving, lists_calls) {
+  claim before report.text(line, plan, driving, lists_calls, _) {
     any headways.plan(planned_line, train, margins, planned_driving) returned planned {
       planned_line == line
         and planned == plan
@@ -82,6 +86,20 @@ fn run(options: Options) {
     }
   }
 
+  // Its checks are of the texts that those were read from.
+  claim before report.text(line, _, _, _, found) {
+    any checks.find(line_text, train_text, stations_text) returned checked {
+      checked == found
+        and input.read_line(line_text) returned line
+        and input.read_train(train_text) returned _
+        and if stations_text is some(text) {
+          options.stations is not none and input.read_stations(text, line) returned _
+        } else {
+          options.stations is none
+        }
+    }
+  }
+
   // That report is printed whole, and nothing is printed without a plan.
   claim if succeeds {
     any report.text returned text { io.printed() == text.bytes }
@@ -91,12 +109,11 @@ fn run(options: Options) {
   claim never uses Stdout except [io.with_stdout]
   claim never uses Console except [io.with_stdout]
 
-  line = read_file(options.line, input.read_line)
-  train = read_file(options.train, input.read_train)
-  stations = if options.stations is some(file) {
-    read_file(file, text => input.read_stations(text, line))
-  } else {
-    Stations.new()
+  (line, line_text) = read_file(options.line, input.read_line)
+  (train, train_text) = read_file(options.train, input.read_train)
+  var stations = Stations.new(), stations_text: Text? = none
+  if options.stations is some(file) {
+    (stations, stations_text) = read_file(file, text => input.read_stations(text, line))
   }
 
   margins = Margins { sighting: options.sighting, overlap: options.overlap }
@@ -110,7 +127,8 @@ fn run(options: Options) {
   }
 
   lists_calls = options.stations is not none
-  io.with_stdout(print => print(report.text(line, plan, driving, lists_calls))) catch e {
+  found = checks.find(line_text, train_text, stations_text)
+  io.with_stdout(print => print(report.text(line, plan, driving, lists_calls, found))) catch e {
     fail Failure.write_failed("the output is incomplete: {e.text()}")
   }
 }

@@ -169,7 +169,7 @@ test "the last row of a long braking table is used" with scenarios {
 
 test "the report says that time lost in slowing isn't counted" with scenarios {
   with_example(() => {
-    report = run_blocks("A,1800,0,160\nB,1800,0,160\nC,500,0,40").stdout
+    report = run_blocks("A,1800,0,160\nB,1800,0,160\nC,500,0,40\n").stdout
     expect report.cut_text("which holds signal B\n").1 == "\n{model.closing_note}\n"
   })
 }
@@ -307,9 +307,9 @@ test "a stop at a signal counts toward the runs before it, and not that signal's
       G,700,0,80
       H,700,0,80
       """
-    write_file("line.csv", "{header}{blocks}")
+    write_file("line.csv", "{header}{blocks}\n")
     options = "line.csv train.csv --sighting 6 --overlap 50 --acceleration 0.9 --deceleration 0.75"
-    stations = "Mill Lane,A,160,20.5\nQuay,C,200,0\nMarket,C,650,30.5\nPark,E,100,25"
+    stations = "Mill Lane,A,160,20.5\nQuay,C,200,0\nMarket,C,650,30.5\nPark,E,100,25\n"
     expect run_stations(options, stations) == reported_with(
       "0.9",
       "0.75",
@@ -343,7 +343,7 @@ fn level_line(lengths: [Int]) -> Text {
 
 test "a dwell counts at the very end of a run, but not a metre past it" with scenarios {
   with_example(() => {
-    outcome = run_stations(level_line([500; 10]), "Ford,D,200,30.3\nGreen,F,201,30")
+    outcome = run_stations(level_line([500; 10]), "Ford,D,200,30.3\nGreen,F,201,30\n")
     expect outcome == reported_with(
       "0.5",
       "0.4",
@@ -445,7 +445,7 @@ test "a signal's own overlap changes the runs that end past it" with scenarios {
 test "a shorter overlap loses less time after a stop" with scenarios {
   with_example(() => {
     set_overlaps(["", "", "", "", "", "45", ""])
-    expect run_stations(with_rates, "Ashby,S9,780,45") == reported_with(
+    expect run_stations(with_rates, "Ashby,S9,780,45\n") == reported_with(
       "0.5",
       "0.6",
       """
@@ -505,7 +505,7 @@ test "a shorter overlap can end a run before a stop" with scenarios {
     set_level_overlaps(["", "", "", "", "50", "", "", ""])
     options =
       "line.csv train.csv --sighting 5.4 --overlap 100 --acceleration 0.5 --deceleration 0.6"
-    expect run_stations(options, "Mill,E,180,30") == reported_with(
+    expect run_stations(options, "Mill,E,180,30\n") == reported_with(
       "0.5",
       "0.6",
       """

@@ -1,6 +1,7 @@
 // Words the results, and the reasons for refusing a line.
 import unicode
 import ./braking { Entry, Table }
+import ./checks { Checks, File }
 import ./course { TooFast }
 import ./driving { Driving, Rates }
 import ./headways { Plan }
@@ -68,6 +69,24 @@ fn summary(line: Line, plan: Plan) -> Text {
     """
 }
 
+table possessive(file: File) -> Str {
+  :line     => "line's"
+  :train    => "train's"
+  :stations => "stations'"
+}
+
+// Returns a line for each check, and a blank one after them if there are any.
+fn checks_text(found: Checks) -> Text {
+  var lines = ""
+  for file in found.unended {
+    whose = possessive(file)
+    lines.add("Check: the {whose} file doesn't end in a line break, and may be cut short.\n")
+  }
+
+  if not lines.is_empty() { lines.add("\n") }
+  lines
+}
+
 const provisional_note = """
   A provisional figure depends on the track before the first block or after the last.
   A headway may really be longer, and then so may the line's. A warning may have to start
@@ -90,7 +109,7 @@ fn driving_note(rates: Rates?) -> Text {
   }
 }
 
-pub fn text(line: Line, plan: Plan, driving: Driving?, lists_calls: Bool) -> Text {
+pub fn text(line: Line, plan: Plan, driving: Driving?, lists_calls: Bool, found: Checks) -> Text {
   var names: List<Text> = ["Signal", "Warning from", "Stops by", "Stopping distance", "Waits for"]
   if lists_calls and driving is not none { names.push("Calls at") }
   figures: List<Text> = if driving is none {
@@ -106,7 +125,8 @@ pub fn text(line: Line, plan: Plan, driving: Driving?, lists_calls: Bool) -> Tex
 
   alignment = names.map(_ => unicode.Align.left) + figures.map(_ => unicode.Align.right)
   signals = unicode.format_table(rows, alignment)
-  "{signals}\n{summary(line, plan)}\n\n{provisional_note}\n\n{driving_note(driving?.rates)}\n"
+  notes = "{provisional_note}\n\n{driving_note(driving?.rates)}"
+  "{signals}\n{summary(line, plan)}\n\n{checks_text(found)}{notes}\n"
 }
 
 pub fn outside_table(problem: OutsideTable, braking_table: Table) -> Text {
