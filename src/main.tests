@@ -1,7 +1,7 @@
 // These tests run the real main on a simulated machine.
 import server/scenarios { CommandResult, run_command, start_command, write_file }
 import ./model
-import ./worlds { AnyWorld, Driven, Endings, World, decimal }
+import ./worlds { AnyWorld, Driven, Endings, Shrunk, World, decimal }
 
 const example_line: Str = embed "../examples/line.csv"
 const example_train: Str = embed "../examples/train.csv"
@@ -732,7 +732,7 @@ fn run_world(world: World) -> CommandResult {
 
 // Returns the report's rows for the signals, or nothing if the line was refused.
 fn signal_rows(report: Str) -> List<Text> {
-  report.lines().filter(row => row.contains(" m ")).map(row => Text(row))
+  report.lines().filter(row => row.starts_with("S") and row.contains(" m ")).map(row => Text(row))
 }
 
 fn headway_in(row: Str) -> Int {
@@ -741,19 +741,22 @@ fn headway_in(row: Str) -> Int {
   words[unit - 1].to_int() else panic("it's a number")
 }
 
-test "the report matches a slow model" (drawn: AnyWorld, pick: u8) with scenarios {
-  with_example(() => {
-    if model.refusal(drawn.world()) is some(message) {
-      expect run_world(drawn.world()) == stopped(1, message)
-      return
-    }
+fn check_against_model(drawn: World, pick: u8) {
+  if model.refusal(drawn) is some(message) {
+    expect run_world(drawn) == stopped(1, message)
+    return
+  }
 
-    for world in model.with_close_calls(drawn.world(), pick) {
-      outcome = run_world(world)
-      expect outcome.exit_code == 0
-      expect outcome.stdout.lines()[1..].map(single_spaced) == model.expected_lines(world)
-    }
-  })
+  for world in model.with_close_calls(drawn, pick) {
+    outcome = run_world(world)
+    expect outcome.exit_code == 0
+    printed = signal_rows(outcome.stdout).map(row => headway_in(row))
+    expect outcome.stdout.lines()[1..].map(single_spaced) == model.expected_lines(world, printed)
+  }
+}
+
+test "the report matches a slow model" (drawn: AnyWorld, pick: u8) with scenarios {
+  with_example(() => check_against_model(drawn.world(), pick))
 }
 
 test "with rates and stations, the report matches a slow model" (
@@ -761,19 +764,21 @@ test "with rates and stations, the report matches a slow model" (
   seed: u64,
   pick: u8,
 ) with scenarios {
-  with_example(() => {
-    driven = drawn.world().with_driving(seed)
-    if model.refusal(driven) is some(message) {
-      expect run_world(driven) == stopped(1, message)
-      return
-    }
+  with_example(() => check_against_model(drawn.world().with_driving(seed), pick))
+}
 
-    for world in model.with_close_calls(driven, pick) {
-      outcome = run_world(world)
-      expect outcome.exit_code == 0
-      printed = signal_rows(outcome.stdout).map(row => headway_in(row))
-      expect outcome.stdout.lines()[1..].map(single_spaced) == model.expected_lines(world, printed)
-    }
+type FewShrunk = List<(u8, Shrunk)> where 1 <= it.size <= 4
+
+test "with blocks of a few metres, the report matches a slow model" (
+  drawn: AnyWorld,
+  shrunk: FewShrunk,
+  seed: u64,
+  pick: u8,
+) with scenarios {
+  with_example(() => {
+    world = drawn.world().with_shrunk(shrunk)
+    check_against_model(world, pick)
+    check_against_model(world.with_driving(seed), pick)
   })
 }
 

@@ -212,13 +212,19 @@ fn check_lines(world: World) -> List<Text> {
     lines.push("Check: the stations' {cut_short}")
   }
 
+  for index, section in world.sections {
+    if section.length < 10_000 and world.sections[..index].all(it => it.length >= 10_000) {
+      lines.push("Check: block S{index} is only {decimal(section.length)} m long.")
+    }
+  }
+
   if not lines.is_empty() { lines.push("") }
   lines
 }
 
 // Returns all of the report after its headings, with one space between words. With rates, rounding
 // may leave a choice of headways, and then it takes the one that's nearest to the printed one.
-pub fn expected_lines(world: World, printed: [Int] = []) -> List<Text> {
+pub fn expected_lines(world: World, printed: [Int]) -> List<Text> {
   count = world.sections.size
   warnings = all_warnings(world)
   var headways = List<Int>(), last_blocks = List<Int>()

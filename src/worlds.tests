@@ -352,6 +352,24 @@ pub fn World.with_overlaps(self, overlap: Int?) -> World {
   World { ..self, sections: @sections.map(it => Section { ..it, overlap }) }
 }
 
+// A section's length is cut to a few metres, on either side of the least that gets no check.
+pub type FewMillimetres = Int where 1 <= it <= 20_000
+pub type Shrunk = just_under_ten | ten | just_over_ten | odd(FewMillimetres)
+
+pub fn World.with_shrunk(self, picks: [(u8, Shrunk)]) -> World {
+  var sections = @sections
+  for (pick, shrunk) in picks {
+    sections[Int(pick) % @sections.size].length = match shrunk {
+      :just_under_ten => 9_999
+      :ten => 10_000
+      :just_over_ten => 10_001
+      :odd(length) => length
+    }
+  }
+
+  World { ..self, sections }
+}
+
 // Writes a count of thousandths as a decimal, with no more places than it needs.
 pub fn decimal(thousandths: Int) -> Text {
   sign = if thousandths < 0 { "-" } else { "" }
