@@ -116,14 +116,18 @@ between the summary and the note on provisional figures. The figures and marks a
 as they stand, and the exit code is 0.
 
     Check: the line's file doesn't end in a line break, and may be cut short.
+    Check: block S5 is only 1.15 m long.
 
 - Each file whose last character isn't a line feed is named: the line's, the train's and then the
   stations'. Some editors save a whole file that way, but its last figure may have lost some digits.
+- The first block that's under 10 m is named, and no others. `1.150` is read as 1.15 m, and not 1150 m.
 
 **These still go unnoticed,** and can give an unsafe figure:
 - A row with both a decimal comma and its fifth cell left out, such as `S7,900,-4,5,120` for a gradient
   of -4.5. It has five cells, so it's read as 5 km/h with 120 m of overlap.
 - A file that's cut just after a line break.
+- A point between thousands in any other figure, such as an overlap, a stopping distance or the train's
+  length. That goes for a block of 10 km or more too, since `12.500` isn't under 10 m.
 
 ## The method
 - **Stopping distance.** It's looked up for the highest speed and the steepest fall of any block that

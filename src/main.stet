@@ -86,10 +86,11 @@ fn run(options: Options) {
     }
   }
 
-  // Its checks are of the texts that those were read from.
+  // Its checks are of that line, and of the texts that were read.
   claim before report.text(line, _, _, _, found) {
-    any checks.find(line_text, train_text, stations_text) returned checked {
+    any checks.find(line_text, train_text, stations_text, checked_line) returned checked {
       checked == found
+        and checked_line == line
         and input.read_line(line_text) returned line
         and input.read_train(train_text) returned _
         and if stations_text is some(text) {
@@ -127,7 +128,7 @@ fn run(options: Options) {
   }
 
   lists_calls = options.stations is not none
-  found = checks.find(line_text, train_text, stations_text)
+  found = checks.find(line_text, train_text, stations_text, line)
   io.with_stdout(print => print(report.text(line, plan, driving, lists_calls, found))) catch e {
     fail Failure.write_failed("the output is incomplete: {e.text()}")
   }

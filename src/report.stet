@@ -83,6 +83,10 @@ fn checks_text(found: Checks) -> Text {
     lines.add("Check: the {whose} file doesn't end in a line break, and may be cut short.\n")
   }
 
+  if found.short_block is some(block) {
+    lines.add("Check: block {block.signal} is only {number(block.end - block.start)} m long.\n")
+  }
+
   if not lines.is_empty() { lines.add("\n") }
   lines
 }
