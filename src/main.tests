@@ -391,6 +391,47 @@ test "with rates, a run that's just far enough from both ends isn't provisional"
   })
 }
 
+test "with rates, the report ends by warning of a quicker following train" with scenarios {
+  with_example(() => {
+    blocks = List.filled_by(20, index => "B{index + 1},1200,0,120\n")
+    write_file("line.csv", "{header}{blocks.join("")}")
+    outcome = run_stations(with_rates, "P,B6,600,45\nQ,B14,600,45\n")
+    expect outcome.stdout.lines().last()
+      == "A following train that's quicker than the one ahead may need a longer headway."
+    expect outcome == reported_with(
+      "0.5",
+      "0.6",
+      """
+        Signal  Warning from      Stops by  Stopping distance      Waits for  Calls at     Run   Lost  Headway
+        B1      before the line   -         -                      B2         -         2780 m    0 s     92 s  provisional
+        B2      B1 (provisional)  B2        1020 m (120 km/h, 0‰)  B3         -         2780 m    0 s     92 s  provisional
+        B3      B2                B3        1020 m (120 km/h, 0‰)  B4         -         2780 m    0 s     92 s
+        B4      B3                B4        1020 m (120 km/h, 0‰)  B5         -         2780 m    7 s     99 s
+        B5      B4                B5        1020 m (120 km/h, 0‰)  B6         P         2780 m  106 s    198 s  longest
+        B6      B5                B6        1020 m (120 km/h, 0‰)  B7         P         2780 m  105 s    197 s
+        B7      B6                B7        1020 m (120 km/h, 0‰)  B8         -         2780 m    2 s     94 s
+        B8      B7                B8        1020 m (120 km/h, 0‰)  B9         -         2780 m    0 s     92 s
+        B9      B8                B9        1020 m (120 km/h, 0‰)  B10        -         2780 m    0 s     92 s
+        B10     B9                B10       1020 m (120 km/h, 0‰)  B11        -         2780 m    0 s     92 s
+        B11     B10               B11       1020 m (120 km/h, 0‰)  B12        -         2780 m    0 s     92 s
+        B12     B11               B12       1020 m (120 km/h, 0‰)  B13        -         2780 m    7 s     99 s
+        B13     B12               B13       1020 m (120 km/h, 0‰)  B14        Q         2780 m  106 s    198 s  longest
+        B14     B13               B14       1020 m (120 km/h, 0‰)  B15        Q         2780 m  105 s    197 s
+        B15     B14               B15       1020 m (120 km/h, 0‰)  B16        -         2780 m    2 s     94 s
+        B16     B15               B16       1020 m (120 km/h, 0‰)  B17        -         2780 m    0 s     92 s
+        B17     B16               B17       1020 m (120 km/h, 0‰)  B18        -         2780 m    0 s     92 s
+        B18     B17               B18       1020 m (120 km/h, 0‰)  B19        -         2780 m    0 s     92 s  provisional
+        B19     B18               B19       1020 m (120 km/h, 0‰)  B20        -         2780 m    0 s     92 s  provisional
+        B20     B19               B20       1020 m (120 km/h, 0‰)  B20        -         1580 m    0 s     56 s  provisional
+
+        Line headway: 198 s
+        Trains an hour: 18
+        Limiting block: B6, which holds signal B5
+        """,
+    )
+  })
+}
+
 test "a mistake in the stations names their file and line" with scenarios {
   with_example(() => {
     expect run_stations(with_rates, "Ashby,S9,800.001,45\n") == stopped(
