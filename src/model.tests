@@ -186,6 +186,7 @@ pub fn closing_note_with(acceleration: Str, deceleration: Str) -> Text {
 
     Headways hold only for trains that keep to the speeds and stops entered,
     accelerating at {acceleration} m/s² and slowing at {deceleration} m/s².
+    A following train that's quicker than the one ahead may need a longer headway.
     """
 }
 
