@@ -73,5 +73,6 @@
   but for rule 12. A cell under an empty heading has to be empty.
 - Headers have to match exactly, so that other units or a swapped column can't slip through.
 - Only the first mistake is reported, and then no results are printed.
-- Every report ends with a note that says what a provisional figure is. It then gives the rates, or
-  without them says that time lost slowing, standing or accelerating isn't counted.
+- Every report ends with a note that says what a provisional figure is. It then gives the rates and warns
+  of a quicker following train, or without them says that time lost slowing, standing or accelerating
+  isn't counted.

@@ -61,6 +61,9 @@ used whatever the gradient, so **enter the gentlest rates that the train manages
 rates, a block above 1,000 km/h is refused. "Lost" is this headway less the one without rates, and
 "Calls at" lists the stations whose dwells count toward it.
 
+**A following train that's quicker than the one ahead may need a longer headway** than either train's
+rates give, so the gentlest rates don't cover a mix of trains. The report's last line warns of that.
+
 The exit code is 1 if a file's contents are refused, 2 for a wrong option or a file that can't be
 read, and 3 if the output was lost.
 

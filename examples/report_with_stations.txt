@@ -17,3 +17,4 @@ further back. Add the neighbouring blocks to settle it.
 
 Headways hold only for trains that keep to the speeds and stops entered,
 accelerating at 0.5 m/s² and slowing at 0.6 m/s².
+A following train that's quicker than the one ahead may need a longer headway.

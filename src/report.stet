@@ -104,6 +104,7 @@ fn driving_note(rates: Rates?) -> Text {
     """
       Headways hold only for trains that keep to the speeds and stops entered,
       accelerating at {acceleration} m/s² and slowing at {deceleration} m/s².
+      A following train that's quicker than the one ahead may need a longer headway.
       """
   } else {
     """
