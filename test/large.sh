@@ -32,6 +32,16 @@ expect_line 'Line headway: 163 s'
 expect_line 'Limiting block: S499999, which holds signal S499997'
 test "$(grep -c '‰) *S499999 ' out)" = 3
 
+# A million blocks, of which only the last is under 10 m, in a file with no last line break.
+awk -v header="$header" 'BEGIN {
+  print header
+  for (i = 1; i < 1000000; i++) print "S" i ",1000,0,144"
+  printf "S1000000,1.000,0,144"
+}' > line.csv
+"$PROGRAM" line.csv train.csv --sighting 8 --overlap 180 > out
+expect_line "Check: the line's file doesn't end in a line break, and may be cut short."
+expect_line 'Check: block S1000000 is only 1 m long.'
+
 # A braking table of a million rows, of which the line needs the last.
 awk 'BEGIN {
   print "length_m,200"
