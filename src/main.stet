@@ -86,7 +86,8 @@ fn run(options: Options) {
     }
   }
 
-  // Its checks are of that line, and of the texts that were read.
+  // Its checks are of that line, and of the only texts that were read.
+  claim input.read_train.calls.size <= 1 and input.read_stations.calls.size <= 1
   claim before report.text(line, _, _, _, found) {
     any checks.find(line_text, train_text, stations_text, checked_line) returned checked {
       checked == found
