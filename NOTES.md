@@ -1,12 +1,5 @@
 # Notes
 
-## Open question for the owner
-- **Which block does a signal wait for, if a long overlap reaches past the next block's?** The ticket
-  ends a run at "the block that it waits for", which used to be the furthest that holds the signal. A
-  nearer block can now be freed later, and ending the run at the furthest would break rules 4 and 5. So
-  a signal waits for the one that's freed last. On the example line, 1,500 m at S9 makes S5 wait for S7
-  and not S9, with a run of 3750 m. "Waits for" and "Limiting block" name that nearer block.
-
 ## Rules that must always hold
 1. A warning starts far enough back for the train to stop, at the highest speed and on the steepest
    fall that any part of the train meets on the way.
@@ -40,7 +33,8 @@
 - The track beyond each end of the line is taken to be free, with the end block's speed and gradient,
   and no stations.
 - There's no limit on aspects, so a warning starts as many blocks back as it needs to.
-- If several blocks that hold a signal are freed last together, it waits for the furthest of them.
+- A signal waits for the block that's freed last, of those that hold it, or the furthest on a tie.
+  "Waits for" and "Limiting block" name it.
 - Headways that round to the same second tie. Each is marked as longest, and the first of those
   signals names the limiting block.
 - Conditions gentler than the braking table are refused too: a speed below its lowest row, or a climb

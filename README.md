@@ -64,6 +64,9 @@ rates, a block above 1,000 km/h is refused. "Lost" is this headway less the one 
 **A following train that's quicker than the one ahead may need a longer headway** than either train's
 rates give, so the gentlest rates don't cover a mix of trains. The report's last line warns of that.
 
+**The deceleration isn't compared with the braking table,** whose distances may include margins. So one
+that's better than the train can manage is accepted, and can give too short a headway.
+
 The exit code is 1 if a file's contents are refused, 2 for a wrong option or a file that can't be
 read, and 3 if the output was lost.
 
@@ -200,10 +203,17 @@ Reading the files' cells, and putting the figures into the report's text, are on
   the signal named for it. That holds with rates, and with stations in the new blocks, so long as the
   longer line isn't refused. It doesn't cover the line's headway (src/extending.stet).
 
+**Proved of checks:**
+- **A file gets a check just if its last character isn't a line feed,** once and in order. A block gets one
+  just if it's the first that's under 10 m. They're found from the same texts and line as the figures,
+  which are worked out without them.
+
 **Proved of the command:**
 - Once its files are read, a line is given headways just if every block is within the braking table, some
   signal has room for a warning and, with rates, no block is above 1,000 km/h.
 - Working out the headways always ends, with no overflow or other crash.
+- With the overlaps' column, a line is only read if every block's row has as many cells as the heading's.
+  Counting a row's cells is only tested.
 - Every row that's found in the train's file, after the first two, becomes a row of the braking table, in
   order and however many there are.
 - A report is made from the files that were read and the options that were given. It's printed whole if
@@ -229,8 +239,9 @@ Reading the files' cells, and putting the figures into the report's text, are on
 - That one more stop, or a longer overlap, never shortens a headway.
 - That the whole report is the same without the overlaps' column as with one whose cells are all empty
   or equal to `--overlap`, and that the first signal's overlap changes nothing.
-- The report's text: that the right results, marks and stations are put in its rows and summary, its
-  closing note, and the reason that's given for a refusal.
+- The report's text: that the right results, marks and stations are put in its rows and summary, that
+  the checks that were found are printed, its closing note, and the reason that's given for a refusal.
+- That a decimal comma in any one figure of an otherwise valid file is refused.
 - The exit codes, a line of a million blocks of a kilometre each, with a stop or an overlap in each and
   without, and a table of a million rows.
 
