@@ -1,0 +1,262 @@
+// Runs the command on generated files, and checks its reports against the slow model and each
+// other.
+import server/scenarios { CommandResult, run_command, write_file }
+import ../main { with_example }
+import ../model
+import ../worlds { AnyWorld, Driven, Endings, Shrunk, World }
+import ./setup { single_spaced, stopped }
+
+type FewShrunk = List<(u8, Shrunk)> where 1 <= it.size <= 4
+
+fn write_world(world: World) {
+  write_file("line.csv", world.line_file())
+  write_file("train.csv", world.train_file())
+  write_file("stations.csv", world.stations_file())
+}
+
+fn run_world(world: World) -> CommandResult {
+  write_world(world)
+  run_command("line.csv train.csv {world.options()}")
+}
+
+// Returns the report's rows for the signals, or nothing if the line was refused.
+fn signal_rows(report: Str) -> List<Text> {
+  report.lines().filter(row => row.starts_with("S") and row.contains(" m ")).map(row => Text(row))
+}
+
+fn headway_in(row: Str) -> Int {
+  words = row.words().list()
+  unit = words.find_last_where(word => word == "s") else panic("it has a headway")
+  words[unit - 1].to_int() else panic("it's a number")
+}
+
+// Returns the number that comes after a label in the report's summary.
+fn number_after(report: Str, label: Str) -> Int {
+  rest = report.cut_text(label).1 else panic("the report has that label")
+  rest.words().first()?.to_int() else panic("a number follows it")
+}
+
+// Returns the index of the signal that a row's warning starts from, or 0 if that's before the line.
+fn warned_from(row: Str) -> Int {
+  if row.contains("before the line") { return 0 }
+  row.words().get(1)?.strip_prefix("S")?.to_int() else panic("it's a signal")
+}
+
+fn cells_in(row: Str) -> List<Text> {
+  row.split_text("  ").map(cell => Text(cell.trim())).filter(cell => not cell.is_empty())
+}
+
+// `warned_from` is the number of the signal where the warning starts, if it's within the line.
+data Figures { headway: Int, is_headway_marked: Bool, warned_from: Int?, is_warning_marked: Bool }
+
+// Returns what the report says of each signal, or nothing if the line is refused.
+fn figures(world: World) -> List<Figures> {
+  signal_rows(run_world(world).stdout).map(row => {
+    cells = cells_in(row)
+    Figures {
+      headway: headway_in(row),
+      is_headway_marked: row.ends_with("provisional"),
+      warned_from: cells[1].cut(' ').0.strip_prefix("S")?.to_int(),
+      is_warning_marked: cells[1].ends_with("(provisional)"),
+    }
+  })
+}
+
+// Returns a row's cells about the warning, the block that's waited for and the run.
+fn untimed_cells(row: Str) -> List<Text> {
+  cells = cells_in(row)
+  cells[..5] + cells.filter(cell => cell.ends_with(" m"))
+}
+
+fn check_against_model(drawn: World, pick: u8) {
+  if model.refusal(drawn) is some(message) {
+    expect run_world(drawn) == stopped(1, message)
+    return
+  }
+
+  for world in model.with_close_calls(drawn, pick) {
+    outcome = run_world(world)
+    expect outcome.exit_code == 0
+    printed = signal_rows(outcome.stdout).map(row => headway_in(row))
+    expect outcome.stdout.lines()[1..].map(single_spaced) == model.expected_lines(world, printed)
+  }
+}
+
+// This takes the report at its word, and knows nothing of how times are meant to be rounded.
+fn check_following(drawn: World, pick: u8) {
+  if model.refusal(drawn) is not none { return }
+
+  for world in model.with_close_calls(drawn, pick) {
+    report = run_world(world).stdout
+    line_headway = number_after(report, "Line headway:")
+    expect number_after(report, "Trains an hour:") * line_headway <= 3600
+
+    rows = report.lines()[1..world.sections.size + 1].map(single_spaced)
+    for signal, row in rows {
+      headway = headway_in(row)
+      expect headway <= line_headway
+      for block in signal..rows.size {
+        if warned_from(rows[block]) > signal { continue }
+        expect model.is_freed_within(world, signal, block, headway * 1000 - world.sighting)
+      }
+    }
+  }
+}
+
+// This too takes the report at its word, and knows nothing of which figures are meant to be marked.
+fn check_cuts(world: World) {
+  if model.refusal(world) is not none { return }
+
+  whole = figures(world)
+  expect whole.size == world.sections.size
+  for end in 1..=world.sections.size {
+    for first in 0..end {
+      for index, part in figures(world.cut(first, end)) {
+        if not part.is_headway_marked { expect whole[first + index].headway == part.headway }
+        if part.warned_from is some(from) and not part.is_warning_marked {
+          expect whole[first + index].warned_from == first + from
+        }
+      }
+    }
+  }
+}
+
+test "the report matches a slow model" (drawn: AnyWorld, pick: u8) with scenarios {
+  with_example(() => check_against_model(drawn.world(), pick))
+}
+
+test "with rates and stations, the report matches a slow model" (
+  drawn: AnyWorld,
+  seed: u64,
+  pick: u8,
+) with scenarios {
+  with_example(() => check_against_model(drawn.world().with_driving(seed), pick))
+}
+
+test "with blocks of a few metres, the report matches a slow model" (
+  drawn: AnyWorld,
+  shrunk: FewShrunk,
+  seed: u64,
+  pick: u8,
+) with scenarios {
+  with_example(() => {
+    world = drawn.world().with_shrunk(shrunk)
+    check_against_model(world, pick)
+    check_against_model(world.with_driving(seed), pick)
+  })
+}
+
+test "trains that follow as the report allows never sight a warning" (drawn: AnyWorld, pick: u8)
+    with scenarios {
+  with_example(() => check_following(drawn.world(), pick))
+}
+
+test "trains with rates and stops never sight a warning" (drawn: AnyWorld, seed: u64, pick: u8)
+    with scenarios {
+  with_example(() => check_following(drawn.world().with_driving(seed), pick))
+}
+
+test "more blocks at either end change only what's marked as provisional" (drawn: AnyWorld)
+    with scenarios {
+  with_example(() => check_cuts(drawn.world()))
+}
+
+test "with rates, more blocks and stations change only what's provisional" (
+  drawn: AnyWorld,
+  seed: u64,
+) with scenarios {
+  with_example(() => check_cuts(drawn.world().with_driving(seed)))
+}
+
+test "rates and each further stop never shorten a headway, or change a warning or a run" (
+  drawn: AnyWorld,
+  seed: u64,
+  pick: u8,
+) with scenarios {
+  with_example(() => {
+    if model.refusal(drawn.world()) is not none { return }
+
+    // The sighting times put a headway without rates just on a second, and just over it.
+    for world in model.with_close_calls(drawn.world(), pick) {
+      driven = world.with_driving(seed).driven else panic("it has rates")
+      halts = driven.halts else []
+      var before = signal_rows(run_world(world).stdout)
+      for count in 0..=halts.size {
+        more = World { ..world, driven: Driven { ..driven, halts: copy halts[..count] } }
+        after = signal_rows(run_world(more).stdout)
+        expect after.map(row => untimed_cells(row)) == before.map(row => untimed_cells(row))
+        for signal, row in after { expect headway_in(row) >= headway_in(before[signal]) }
+        before = after
+      }
+    }
+  })
+}
+
+test "overlaps that are empty or the usual one give the report of a line without them" (
+  drawn: AnyWorld,
+  seed: u64?,
+  is_filled: [Bool; 12],
+) with scenarios {
+  with_example(() => {
+    plain = drawn.world().with_overlaps(none)
+    var world = if seed is some(given) { plain.with_driving(given) } else { plain }
+    expected = run_world(world)
+    for index in 0..world.sections.size {
+      if is_filled[index] { world.sections[index].overlap = world.overlap }
+    }
+
+    expect run_world(world) == expected
+  })
+}
+
+test "overlaps never change a warning or a stopping distance" (drawn: AnyWorld) with scenarios {
+  with_example(() => {
+    world = drawn.world()
+    expected = signal_rows(run_world(world.with_overlaps(none)).stdout).map(row => cells_in(row))
+    for other in [world, world.with_overlaps(0), world.with_overlaps(5_000_000)] {
+      rows = signal_rows(run_world(other).stdout).map(row => cells_in(row))
+      expect rows.size == expected.size
+      for signal, cells in rows { expect cells[..4] == expected[signal][..4] }
+    }
+  })
+}
+
+test "a longer overlap never shortens a headway" (drawn: AnyWorld, seed: u64?, pick: u8, more: u16)
+    with scenarios {
+  with_example(() => {
+    var world = if seed is some(given) { drawn.world().with_driving(given) } else { drawn.world() }
+    before = figures(world)
+    signal = Int(pick) % world.sections.size
+    overlap = world.sections[signal].overlap else world.overlap
+    world.sections[signal].overlap = overlap + Int(more) * 20
+    for index, after in figures(world) { expect after.headway >= before[index].headway }
+  })
+}
+
+test "a file that's cut anywhere but after a line break is refused, or gets a check" (
+  drawn: AnyWorld,
+  seed: u64,
+  pick: u16,
+) with scenarios {
+  with_example(() => {
+    world = World { ..drawn.world().with_driving(seed), endings: Endings {} }
+    var files: List<(Str, Str, Text)> = [
+      ("line.csv", "line's", world.line_file()),
+      ("train.csv", "train's", world.train_file()),
+    ]
+    if world.driven?.halts is not none {
+      files.push(("stations.csv", "stations'", world.stations_file()))
+    }
+
+    for (name, owner, whole) in files {
+      part = whole[..whole.size - 1 - Int(pick) % whole.size]
+      write_world(world)
+      write_file(name, part)
+      outcome = run_command("line.csv train.csv {world.options()}")
+      if outcome.exit_code == 1 { continue }
+
+      expect outcome.exit_code == 0
+      expect outcome.stdout.contains("Check: the {owner} file") == not part.ends_with("\n")
+    }
+  })
+}
