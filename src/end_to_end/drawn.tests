@@ -4,7 +4,7 @@ import server/scenarios { CommandResult, run_command, write_file }
 import ../main { with_example }
 import ../model
 import ../worlds { AnyWorld, Driven, Endings, Shrunk, World }
-import ./setup { single_spaced, stopped }
+import ./setup { failed, single_spaced }
 
 type FewShrunk = List<(u8, Shrunk)> where 1 <= it.size <= 4
 
@@ -70,7 +70,7 @@ fn untimed_cells(row: Str) -> List<Text> {
 
 fn check_against_model(drawn: World, pick: u8) {
   if model.refusal(drawn) is some(message) {
-    expect run_world(drawn) == stopped(1, message)
+    expect run_world(drawn) == failed(1, message)
     return
   }
 

@@ -2,13 +2,14 @@
 import server/scenarios { run_command, write_file }
 import ../main { with_example }
 import ./setup {
-  example_line, example_train, header, reported, reported_with, run_stations, usual, with_rates,
+  example_blocks, example_line, example_train, overlap_header, reported, run_stations, set_blocks,
+  stations_header, usual, usual_rates, with_rates,
 }
 
 test "a line's file that's cut short in its last overlap gets a check" with scenarios {
   with_example(() => {
-    rows = example_line.trim_prefix(header).trim().replace("\n", ",\n")
-    write_file("line.csv", "{header.trim()},overlap_m\n{rows},18")
+    rows = example_blocks.trim().replace("\n", ",\n")
+    set_blocks("{rows},18", overlap_header)
     expect run_command(usual) == reported("""
       Signal  Warning from      Stops by  Stopping distance        Waits for     Run  Headway
       S1      before the line   -         -                        S3         2680 m     89 s  provisional
@@ -31,9 +32,7 @@ test "a line's file that's cut short in its last overlap gets a check" with scen
 test "a stations' file that's cut short in its last dwell gets a check" with scenarios {
   with_example(() => {
     write_file("line.csv", "{example_line}S15,1200,0,120\nS17,1200,0,120\n")
-    expect run_stations(with_rates, "Ashby,S9,780,4") == reported_with(
-      "0.5",
-      "0.6",
+    expect run_stations(with_rates, "Ashby,S9,780,4") == reported(
       """
         Signal  Warning from      Stops by  Stopping distance        Waits for  Calls at     Run  Lost  Headway
         S1      before the line   -         -                        S3         -         2680 m   0 s     89 s  provisional
@@ -52,6 +51,7 @@ test "a stations' file that's cut short in its last dwell gets a check" with sce
 
         Check: the stations' file doesn't end in a line break, and may be cut short.
         """,
+      usual_rates,
     )
   })
 }
@@ -81,12 +81,10 @@ test "a block that's shrunk by a point between thousands gets a check" with scen
 test "only the first block under 10 m is named, after the checks of files" with scenarios {
   with_example(() => {
     blocks = "A,600,0,72\nB,10,0,72\nC,600,0,72\nD,9.999,0,72\nE,600,0,72\nF,5,0,72\nG,600,0,72"
-    write_file("line.csv", "{header}{blocks}")
+    set_blocks(blocks)
     write_file("train.csv", example_train.trim())
-    write_file("stations.csv", "station,signal,distance_m,dwell_s")
-    expect run_command("{with_rates} --stations stations.csv") == reported_with(
-      "0.5",
-      "0.6",
+    write_file("stations.csv", stations_header)
+    expect run_command("{with_rates} --stations stations.csv") == reported(
       """
         Signal  Warning from     Stops by  Stopping distance    Waits for  Calls at         Run  Lost  Headway
         A       before the line  -         -                    C          -             1590 m   0 s     88 s  longest, provisional
@@ -106,6 +104,7 @@ test "only the first block under 10 m is named, after the checks of files" with 
         Check: the stations' file doesn't end in a line break, and may be cut short.
         Check: block D is only 9.999 m long.
         """,
+      usual_rates,
     )
   })
 }

@@ -2,13 +2,13 @@
 import server/scenarios { CommandResult, run_command, write_file }
 import ../main { with_example }
 import ./setup {
-  example_report, header, reported, reported_with, run_stations, set_level_overlaps, set_overlaps,
-  single_spaced, usual, with_rates,
+  example_blocks, example_report, level_blocks, overlap_header, reported, run_stations,
+  set_overlaps, set_train_length, single_spaced, usual, usual_rates, with_rates,
 }
 
 test "a signal's own overlap changes the runs that end past it" with scenarios {
   with_example(() => {
-    set_overlaps(["", "", "225", "", "", "45", ""])
+    set_overlaps(example_blocks, ["", "", "225", "", "", "45", ""])
     expect run_command(usual) == reported("""
       Signal  Warning from      Stops by  Stopping distance        Waits for     Run  Headway
       S1      before the line   -         -                        S3         2725 m     90 s  provisional
@@ -28,14 +28,15 @@ test "a signal's own overlap changes the runs that end past it" with scenarios {
 
 test "the first signal's overlap, and any that's the usual one, change nothing" with scenarios {
   with_example(() => {
-    set_overlaps(["400", "", "180", "", "", "", ""])
+    set_overlaps(example_blocks, ["400", "", "180", "", "", "", ""])
     expect run_command(usual) == CommandResult { stdout: example_report }
   })
 }
 
 test "an overlap may be 0, and the one past the last block is the usual one" with scenarios {
   with_example(() => {
-    set_level_overlaps(["", "", "0", "100.001", "", "500"])
+    set_train_length("100")
+    set_overlaps(level_blocks([600; 6]), ["", "", "0", "100.001", "", "500"])
     expect run_command("line.csv train.csv --sighting 5 --overlap 100") == reported("""
       Signal  Warning from     Stops by  Stopping distance    Waits for         Run  Headway
       A       before the line  -         -                    B              1300 m     70 s  provisional
@@ -55,7 +56,7 @@ test "an overlap may be 0, and the one past the last block is the usual one" wit
 test "an overlap that reaches past the next block's makes its own block the limit" with scenarios {
   with_example(() => {
     // S7 is freed 520 m after S9 is. S5 warns of both, so it has to wait for S7.
-    set_overlaps(["", "", "", "", "1500", "", ""])
+    set_overlaps(example_blocks, ["", "", "", "", "1500", "", ""])
     rows = run_command(usual).stdout.lines().map(single_spaced)
     expect rows[3] == "S5 S3 S5 1020 m (120 km/h, 0‰) S7 3750 m 136 s"
     expect rows.has("Limiting block: S7, which holds signal S3")
@@ -65,7 +66,7 @@ test "an overlap that reaches past the next block's makes its own block the limi
 test "rows that are padded like the heading are read, and blank ones needn't be" with scenarios {
   with_example(() => {
     line = """
-      {header.trim()},overlap_m,,
+      {overlap_header},,
       S1,1200,0,120,400,,
       S3,1100,2.5,120,,,
       S5,1150,-12,120,180,,
@@ -96,10 +97,8 @@ test "rows that are padded like the heading are read, and blank ones needn't be"
 
 test "a shorter overlap loses less time after a stop" with scenarios {
   with_example(() => {
-    set_overlaps(["", "", "", "", "", "45", ""])
-    expect run_stations(with_rates, "Ashby,S9,780,45\n") == reported_with(
-      "0.5",
-      "0.6",
+    set_overlaps(example_blocks, ["", "", "", "", "", "45", ""])
+    expect run_stations(with_rates, "Ashby,S9,780,45\n") == reported(
       """
         Signal  Warning from      Stops by  Stopping distance        Waits for  Calls at     Run  Lost  Headway
         S1      before the line   -         -                        S3         -         2680 m   0 s     89 s  provisional
@@ -114,18 +113,18 @@ test "a shorter overlap loses less time after a stop" with scenarios {
         Trains an hour: 16 (provisional)
         Limiting block: S11, which holds signal S7
         """,
+      usual_rates,
     )
   })
 }
 
 test "a shorter overlap can end a run before a stop" with scenarios {
   with_example(() => {
-    set_level_overlaps(["", "", "", "", "50", "", "", ""])
+    set_train_length("100")
+    set_overlaps(level_blocks([600; 8]), ["", "", "", "", "50", "", "", ""])
     options =
       "line.csv train.csv --sighting 5.4 --overlap 100 --acceleration 0.5 --deceleration 0.6"
-    expect run_stations(options, "Mill,E,180,30\n") == reported_with(
-      "0.5",
-      "0.6",
+    expect run_stations(options, "Mill,E,180,30\n") == reported(
       """
         Signal  Warning from     Stops by  Stopping distance    Waits for  Calls at     Run  Lost  Headway
         A       before the line  -         -                    B          -         1400 m   0 s     76 s  provisional
@@ -141,6 +140,7 @@ test "a shorter overlap can end a run before a stop" with scenarios {
         Trains an hour: 25
         Limiting block: E, which holds signal D
         """,
+      usual_rates,
     )
   })
 }

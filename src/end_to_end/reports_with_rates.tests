@@ -2,15 +2,17 @@
 import server/scenarios { CommandResult, run_command, write_file }
 import ../main { with_example }
 import ./setup {
-  example_report_with_stations, example_stations, header, level_line, reported_with, run_stations,
-  set_train_length, with_rates,
+  Rates, example_report_with_stations, example_stations, level_blocks, reported, run_stations,
+  set_blocks, set_train_length, usual_rates, with_rates,
 }
+
+// At these rates, a train reaches 20 m/s in 400 m, and slows from that to rest in 500 m.
+const round_rates = Rates { acceleration: "0.5", deceleration: "0.4" }
+const with_round_rates = "line.csv train.csv --sighting 5 --overlap 100 {round_rates.options()}"
 
 test "with rates, the report counts the time lost slowing and accelerating" with scenarios {
   with_example(() => {
-    expect run_command(with_rates) == reported_with(
-      "0.5",
-      "0.6",
+    expect run_command(with_rates) == reported(
       """
         Signal  Warning from      Stops by  Stopping distance        Waits for     Run  Lost  Headway
         S1      before the line   -         -                        S3         2680 m   0 s     89 s  provisional
@@ -25,16 +27,17 @@ test "with rates, the report counts the time lost slowing and accelerating" with
         Trains an hour: 28
         Limiting block: S9, which holds signal S5
         """,
+      usual_rates,
     )
   })
 }
 
 test "with rates, a run that's just far enough from both ends isn't provisional" with scenarios {
   with_example(() => {
-    outcome = run_stations(level_line([500, 500, 500, 500, 500, 700]), "")
-    expect outcome == reported_with(
-      "0.5",
-      "0.4",
+    set_train_length("100")
+    set_blocks(level_blocks([500, 500, 500, 500, 500, 700]))
+    outcome = run_stations(with_round_rates, "")
+    expect outcome == reported(
       """
         Signal  Warning from     Stops by  Stopping distance    Waits for  Calls at     Run  Lost  Headway
         A       before the line  -         -                    B          -         1200 m   0 s     65 s  provisional
@@ -48,6 +51,7 @@ test "with rates, a run that's just far enough from both ends isn't provisional"
         Trains an hour: 48 (provisional)
         Limiting block: F, which holds signal E
         """,
+      round_rates,
     )
   })
 }
@@ -55,13 +59,11 @@ test "with rates, a run that's just far enough from both ends isn't provisional"
 test "with rates, the report ends by warning of a quicker following train" with scenarios {
   with_example(() => {
     blocks = List.filled_by(20, index => "B{index + 1},1200,0,120\n")
-    write_file("line.csv", "{header}{blocks.join("")}")
+    set_blocks(blocks.join(""))
     outcome = run_stations(with_rates, "P,B6,600,45\nQ,B14,600,45\n")
     expect outcome.stdout.lines().last()
       == "A following train that's quicker than the one ahead may need a longer headway."
-    expect outcome == reported_with(
-      "0.5",
-      "0.6",
+    expect outcome == reported(
       """
         Signal  Warning from      Stops by  Stopping distance      Waits for  Calls at     Run   Lost  Headway
         B1      before the line   -         -                      B2         -         2780 m    0 s     92 s  provisional
@@ -89,6 +91,7 @@ test "with rates, the report ends by warning of a quicker following train" with 
         Trains an hour: 18
         Limiting block: B6, which holds signal B5
         """,
+      usual_rates,
     )
   })
 }
@@ -114,12 +117,11 @@ test "a stop at a signal counts toward the runs before it, and not that signal's
       G,700,0,80
       H,700,0,80
       """
-    write_file("line.csv", "{header}{blocks}\n")
-    options = "line.csv train.csv --sighting 6 --overlap 50 --acceleration 0.9 --deceleration 0.75"
+    set_blocks("{blocks}\n")
+    rates = Rates { acceleration: "0.9", deceleration: "0.75" }
+    options = "line.csv train.csv --sighting 6 --overlap 50 {rates.options()}"
     stations = "Mill Lane,A,160,20.5\nQuay,C,200,0\nMarket,C,650,30.5\nPark,E,100,25\n"
-    expect run_stations(options, stations) == reported_with(
-      "0.9",
-      "0.75",
+    expect run_stations(options, stations) == reported(
       """
         Signal  Warning from     Stops by  Stopping distance      Waits for  Calls at               Run   Lost  Headway
         A       before the line  -         -                      B          Mill Lane           1470 m   53 s    126 s  provisional
@@ -135,16 +137,17 @@ test "a stop at a signal counts toward the runs before it, and not that signal's
         Trains an hour: 15
         Limiting block: E, which holds signal C
         """,
+      rates,
     )
   })
 }
 
 test "a dwell counts at the very end of a run, but not a metre past it" with scenarios {
   with_example(() => {
-    outcome = run_stations(level_line([500; 10]), "Ford,D,200,30.3\nGreen,F,201,30\n")
-    expect outcome == reported_with(
-      "0.5",
-      "0.4",
+    set_train_length("100")
+    set_blocks(level_blocks([500; 10]))
+    outcome = run_stations(with_round_rates, "Ford,D,200,30.3\nGreen,F,201,30\n")
+    expect outcome == reported(
       """
         Signal  Warning from     Stops by  Stopping distance    Waits for  Calls at     Run  Lost  Headway
         A       before the line  -         -                    B          -         1200 m   0 s     65 s  provisional
@@ -162,6 +165,7 @@ test "a dwell counts at the very end of a run, but not a metre past it" with sce
         Trains an hour: 22
         Limiting block: E, which holds signal D
         """,
+      round_rates,
     )
   })
 }

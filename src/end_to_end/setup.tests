@@ -8,60 +8,67 @@ pub const example_report: Str = embed "../../examples/report.txt"
 pub const example_stations: Str = embed "../../examples/stations.csv"
 pub const example_report_with_stations: Str = embed "../../examples/report_with_stations.txt"
 
-pub const usual = "line.csv train.csv --sighting 8 --overlap 180"
-pub const header = "signal,length_m,gradient_permille,speed_kmh\n"
+pub const header = "signal,length_m,gradient_permille,speed_kmh"
+pub const overlap_header = "{header},overlap_m"
+pub const stations_header = "station,signal,distance_m,dwell_s"
+pub const example_blocks = Text(example_line.trim_prefix("{header}\n"))
 
-pub const with_rates = "{usual} --acceleration 0.5 --deceleration 0.6"
+pub data Rates { acceleration: Text, deceleration: Text }
+
+pub fn Rates.options(self) -> Text {
+  "--acceleration {@acceleration} --deceleration {@deceleration}"
+}
+
+pub const usual_rates = Rates { acceleration: "0.5", deceleration: "0.6" }
+pub const usual = "line.csv train.csv --sighting 8 --overlap 180"
+pub const with_rates = "{usual} {usual_rates.options()}"
 
 // Gives the example's braking table to a train of another length.
 pub fn set_train_length(metres: Str) {
   write_file("train.csv", example_train.replace("length_m,200", "length_m,{metres}"))
 }
 
-// Gives the example line's signals these cells under a fifth heading.
-pub fn set_overlaps(cells: [Str], heading: Str = "overlap_m") {
-  rows = example_line.lines()
-  var text = "{rows[0]},{heading}\n"
-  for index, cell in cells { text.add("{rows[index + 1]},{cell}\n") }
-  write_file("line.csv", text)
+// Returns rows for level blocks named A, B and so on. Their speed is 20 m/s, from which the
+// example's train stops in 460 m.
+pub fn level_blocks(lengths: [Int]) -> Text {
+  var rows = ""
+  for index, length in lengths { rows.add("{Char(u8('A' + index))},{length},0,72\n") }
+  rows
 }
 
-// Sets up a level line at 20 m/s, from which the train stops in 500 m, and returns its options.
-pub fn level_line(lengths: [Int]) -> Text {
-  set_train_length("100")
-  var text = Text(header)
-  for index, length in lengths { text.add("{Char(u8('A' + index))},{length},0,72\n") }
-  write_file("line.csv", text)
-  "line.csv train.csv --sighting 5 --overlap 100 --acceleration 0.5 --deceleration 0.4"
+pub fn set_blocks(blocks: Str, heading: Str = header) {
+  write_file("line.csv", "{heading}\n{blocks}")
 }
 
-// Sets up level blocks of 600 m at 20 m/s, whose signals have these overlaps.
-pub fn set_level_overlaps(cells: [Str]) {
-  set_train_length("100")
-  var text = "{header.trim()},overlap_m\n"
-  for index, cell in cells { text.add("{Char(u8('A' + index))},600,0,72,{cell}\n") }
-  write_file("line.csv", text)
+// Writes a line whose blocks each have one of `overlaps` as their fifth cell.
+pub fn set_overlaps(blocks: Str, overlaps: [Str], heading: Str = overlap_header) {
+  var rows = ""
+  for index, row in blocks.lines() { rows.add("{row},{overlaps[index]}\n") }
+  set_blocks(rows, heading)
 }
 
 pub fn run_blocks(blocks: Str) -> CommandResult {
-  write_file("line.csv", "{header}{blocks}")
+  set_blocks(blocks)
   run_command(usual)
 }
 
 pub fn run_stations(options: Str, stations: Str) -> CommandResult {
-  write_file("stations.csv", "station,signal,distance_m,dwell_s\n{stations}")
+  write_file("stations.csv", "{stations_header}\n{stations}")
   run_command("{options} --stations stations.csv")
 }
 
-pub fn reported(figures: Str) -> CommandResult {
-  CommandResult { stdout: "{figures}\n\n{model.closing_note}\n" }
+// Returns the outcome of a run that prints `figures`, and then the closing note for those rates.
+pub fn reported(figures: Str, rates: Rates? = none) -> CommandResult {
+  note = if rates is some(given) {
+    model.closing_note_with(given.acceleration, given.deceleration)
+  } else {
+    Text(model.closing_note)
+  }
+
+  CommandResult { stdout: "{figures}\n\n{note}\n" }
 }
 
-pub fn reported_with(acceleration: Str, deceleration: Str, figures: Str) -> CommandResult {
-  CommandResult { stdout: "{figures}\n\n{model.closing_note_with(acceleration, deceleration)}\n" }
-}
-
-pub fn stopped(exit_code: u8, message: Str) -> CommandResult {
+pub fn failed(exit_code: u8, message: Str) -> CommandResult {
   CommandResult { exit_code, stderr: "headway: {message}\n" }
 }
 
