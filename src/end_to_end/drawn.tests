@@ -4,7 +4,8 @@ import server/scenarios { CommandResult, run_command, write_file }
 import ../main { with_example }
 import ../model
 import ../worlds { AnyWorld, Driven, Endings, Shrunk, World }
-import ./setup { failed, single_spaced }
+import ./printed { SignalRow, number_after, signal_rows, single_spaced }
+import ./setup { failed }
 
 type FewShrunk = List<(u8, Shrunk)> where 1 <= it.size <= 4
 
@@ -19,54 +20,8 @@ fn run_world(world: World) -> CommandResult {
   run_command("line.csv train.csv {world.options()}")
 }
 
-// Returns the report's rows for the signals, or nothing if the line was refused.
-fn signal_rows(report: Str) -> List<Text> {
-  report.lines().filter(row => row.starts_with("S") and row.contains(" m ")).map(row => Text(row))
-}
-
-fn headway_in(row: Str) -> Int {
-  words = row.words().list()
-  unit = words.find_last_where(word => word == "s") else panic("it has a headway")
-  words[unit - 1].to_int() else panic("it's a number")
-}
-
-// Returns the number that comes after a label in the report's summary.
-fn number_after(report: Str, label: Str) -> Int {
-  rest = report.cut_text(label).1 else panic("the report has that label")
-  rest.words().first()?.to_int() else panic("a number follows it")
-}
-
-// Returns the index of the signal that a row's warning starts from, or 0 if that's before the line.
-fn warned_from(row: Str) -> Int {
-  if row.contains("before the line") { return 0 }
-  row.words().get(1)?.strip_prefix("S")?.to_int() else panic("it's a signal")
-}
-
-fn cells_in(row: Str) -> List<Text> {
-  row.split_text("  ").map(cell => Text(cell.trim())).filter(cell => not cell.is_empty())
-}
-
-// `warned_from` is the number of the signal where the warning starts, if it's within the line.
-data Figures { headway: Int, is_headway_marked: Bool, warned_from: Int?, is_warning_marked: Bool }
-
 // Returns what the report says of each signal, or nothing if the line is refused.
-fn figures(world: World) -> List<Figures> {
-  signal_rows(run_world(world).stdout).map(row => {
-    cells = cells_in(row)
-    Figures {
-      headway: headway_in(row),
-      is_headway_marked: row.ends_with("provisional"),
-      warned_from: cells[1].cut(' ').0.strip_prefix("S")?.to_int(),
-      is_warning_marked: cells[1].ends_with("(provisional)"),
-    }
-  })
-}
-
-// Returns a row's cells about the warning, the block that's waited for and the run.
-fn untimed_cells(row: Str) -> List<Text> {
-  cells = cells_in(row)
-  cells[..5] + cells.filter(cell => cell.ends_with(" m"))
-}
+fn rows_for(world: World) -> List<SignalRow> { signal_rows(run_world(world).stdout) }
 
 fn check_against_model(drawn: World, pick: u8) {
   if model.refusal(drawn) is some(message) {
@@ -77,8 +32,8 @@ fn check_against_model(drawn: World, pick: u8) {
   for world in model.with_close_calls(drawn, pick) {
     outcome = run_world(world)
     expect outcome.exit_code == 0
-    printed = signal_rows(outcome.stdout).map(row => headway_in(row))
-    expect outcome.stdout.lines()[1..].map(single_spaced) == model.expected_lines(world, printed)
+    headways = signal_rows(outcome.stdout).map(row => row.headway)
+    expect single_spaced(outcome.stdout)[1..] == model.expected_lines(world, headways)
   }
 }
 
@@ -91,13 +46,13 @@ fn check_following(drawn: World, pick: u8) {
     line_headway = number_after(report, "Line headway:")
     expect number_after(report, "Trains an hour:") * line_headway <= 3600
 
-    rows = report.lines()[1..world.sections.size + 1].map(single_spaced)
+    rows = signal_rows(report)
+    expect rows.size == world.sections.size
     for signal, row in rows {
-      headway = headway_in(row)
-      expect headway <= line_headway
+      expect row.headway <= line_headway
       for block in signal..rows.size {
-        if warned_from(rows[block]) > signal { continue }
-        expect model.is_freed_within(world, signal, block, headway * 1000 - world.sighting)
+        if rows[block].warning.from is some(from) and from > signal { continue }
+        expect model.is_freed_within(world, signal, block, row.headway * 1000 - world.sighting)
       }
     }
   }
@@ -107,14 +62,14 @@ fn check_following(drawn: World, pick: u8) {
 fn check_cuts(world: World) {
   if model.refusal(world) is not none { return }
 
-  whole = figures(world)
+  whole = rows_for(world)
   expect whole.size == world.sections.size
   for end in 1..=world.sections.size {
     for first in 0..end {
-      for index, part in figures(world.cut(first, end)) {
+      for index, part in rows_for(world.cut(first, end)) {
         if not part.is_headway_marked { expect whole[first + index].headway == part.headway }
-        if part.warned_from is some(from) and not part.is_warning_marked {
-          expect whole[first + index].warned_from == first + from
+        if part.warning.from is some(from) and not part.warning.is_marked {
+          expect whole[first + index].warning.from == first + from
         }
       }
     }
@@ -180,12 +135,18 @@ test "rates and each further stop never shorten a headway, or change a warning o
     for world in model.with_close_calls(drawn.world(), pick) {
       driven = world.with_driving(seed).driven else panic("it has rates")
       halts = driven.halts else []
-      var before = signal_rows(run_world(world).stdout)
+      var before = rows_for(world)
       for count in 0..=halts.size {
         more = World { ..world, driven: Driven { ..driven, halts: copy halts[..count] } }
-        after = signal_rows(run_world(more).stdout)
-        expect after.map(row => untimed_cells(row)) == before.map(row => untimed_cells(row))
-        for signal, row in after { expect headway_in(row) >= headway_in(before[signal]) }
+        after = rows_for(more)
+        expect after.map(row => row.signal) == before.map(row => row.signal)
+        for signal, row in after {
+          expect row.warning == before[signal].warning
+          expect row.waits_for == before[signal].waits_for
+          expect row.run == before[signal].run
+          expect row.headway >= before[signal].headway
+        }
+
         before = after
       }
     }
@@ -212,11 +173,9 @@ test "overlaps that are empty or the usual one give the report of a line without
 test "overlaps never change a warning or a stopping distance" (drawn: AnyWorld) with scenarios {
   with_example(() => {
     world = drawn.world()
-    expected = signal_rows(run_world(world.with_overlaps(none)).stdout).map(row => cells_in(row))
+    expected = rows_for(world.with_overlaps(none)).map(row => (row.signal, row.warning))
     for other in [world, world.with_overlaps(0), world.with_overlaps(5_000_000)] {
-      rows = signal_rows(run_world(other).stdout).map(row => cells_in(row))
-      expect rows.size == expected.size
-      for signal, cells in rows { expect cells[..4] == expected[signal][..4] }
+      expect rows_for(other).map(row => (row.signal, row.warning)) == expected
     }
   })
 }
@@ -225,11 +184,11 @@ test "a longer overlap never shortens a headway" (drawn: AnyWorld, seed: u64?, p
     with scenarios {
   with_example(() => {
     var world = if seed is some(given) { drawn.world().with_driving(given) } else { drawn.world() }
-    before = figures(world)
+    before = rows_for(world)
     signal = Int(pick) % world.sections.size
     overlap = world.sections[signal].overlap else world.overlap
     world.sections[signal].overlap = overlap + Int(more) * 20
-    for index, after in figures(world) { expect after.headway >= before[index].headway }
+    for index, after in rows_for(world) { expect after.headway >= before[index].headway }
   })
 }
 

@@ -1,9 +1,10 @@
 // Worked reports of lines whose signals have their own overlaps.
 import server/scenarios { CommandResult, run_command, write_file }
 import ../main { with_example }
+import ./printed { Warning, single_spaced }
 import ./setup {
   example_blocks, example_report, level_blocks, overlap_header, reported, run_stations,
-  set_overlaps, set_train_length, single_spaced, usual, usual_rates, with_rates,
+  set_overlaps, set_train_length, usual, usual_rates, with_rates,
 }
 
 test "a signal's own overlap changes the runs that end past it" with scenarios {
@@ -57,7 +58,7 @@ test "an overlap that reaches past the next block's makes its own block the limi
   with_example(() => {
     // S7 is freed 520 m after S9 is. S5 warns of both, so it has to wait for S7.
     set_overlaps(example_blocks, ["", "", "", "", "1500", "", ""])
-    rows = run_command(usual).stdout.lines().map(single_spaced)
+    rows = single_spaced(run_command(usual).stdout)
     expect rows[3] == "S5 S3 S5 1020 m (120 km/h, 0‰) S7 3750 m 136 s"
     expect rows.has("Limiting block: S7, which holds signal S3")
   })

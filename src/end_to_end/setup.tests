@@ -71,5 +71,3 @@ pub fn reported(figures: Str, rates: Rates? = none) -> CommandResult {
 pub fn failed(exit_code: u8, message: Str) -> CommandResult {
   CommandResult { exit_code, stderr: "headway: {message}\n" }
 }
-
-pub fn single_spaced(row: Str) -> Text { row.words().list().join(" ") }
