@@ -4,7 +4,7 @@ import ../main { with_example }
 import ./printed { Warning, single_spaced }
 import ./setup {
   example_blocks, example_report, level_blocks, overlap_header, reported, run_stations,
-  set_overlaps, set_train_length, usual, usual_rates, with_rates,
+  set_overlaps, set_train_length, train_from_rest, usual, usual_rates, with_rates,
 }
 
 test "a signal's own overlap changes the runs that end past it" with scenarios {
@@ -140,6 +140,55 @@ test "a shorter overlap can end a run before a stop" with scenarios {
         Line headway: 143 s
         Trains an hour: 25
         Limiting block: E, which holds signal D
+        """,
+      usual_rates,
+    )
+  })
+}
+
+test "a signal waits for a nearer block only if that's freed strictly later" with scenarios {
+  with_example(() => {
+    write_file("train.csv", train_from_rest)
+    blocks = "{level_blocks([500; 6])}G,500,0,18\nH,500,0,18\n"
+    set_overlaps(blocks, ["", "", "500", "", "500.001", "", "", ""])
+    expect run_command("line.csv train.csv --sighting 0 --overlap 0") == reported("""
+      Signal  Warning from     Stops by  Stopping distance    Waits for         Run  Headway
+      A       before the line  -         -                    B              1700 m     85 s  provisional
+      B       A (provisional)  B         460 m (80 km/h, 0‰)  C              1200 m     60 s
+      C       B                C         460 m (80 km/h, 0‰)  D          1700.001 m     86 s
+      D       C                D         460 m (80 km/h, 0‰)  D          1200.001 m     61 s
+      E       D                E         460 m (80 km/h, 0‰)  F              1200 m     90 s
+      F       E                F         460 m (80 km/h, 0‰)  G              1200 m    165 s
+      G       F                G         460 m (80 km/h, 0‰)  H              1200 m    240 s  longest, provisional
+      H       G                H         460 m (80 km/h, 0‰)  H               700 m    140 s  provisional
+
+      Line headway: 240 s (provisional)
+      Trains an hour: 15 (provisional)
+      Limiting block: H, which holds signal G
+      """)
+  })
+}
+
+test "a long overlap takes a run past a station, whose name has a comma" with scenarios {
+  with_example(() => {
+    blocks = level_blocks([600; 8]).replace("E,", "Zürich 1,")
+    set_overlaps(blocks, ["", "", "", "1000", "", "", "", ""])
+    options = "line.csv train.csv --sighting 7.4 --overlap 180 {usual_rates.options()}"
+    expect run_stations(options, "\"Mill, East\",Zu\u{308}rich\u{a0}1,500,30.25\n") == reported(
+      """
+        Signal    Warning from     Stops by  Stopping distance    Waits for  Calls at       Run  Lost  Headway
+        A         before the line  -         -                    B          -           1580 m   0 s     87 s  provisional
+        B         A (provisional)  B         460 m (80 km/h, 0‰)  C          Mill, East  2400 m  62 s    190 s  longest
+        C         B                C         460 m (80 km/h, 0‰)  C          Mill, East  1800 m  62 s    160 s
+        D         C                D         460 m (80 km/h, 0‰)  Zürich 1   Mill, East  1580 m  67 s    154 s
+        Zürich 1  D                Zürich 1  460 m (80 km/h, 0‰)  F          Mill, East  1580 m  67 s    154 s
+        F         Zürich 1         F         460 m (80 km/h, 0‰)  G          -           1580 m   5 s     92 s  provisional
+        G         F                G         460 m (80 km/h, 0‰)  H          -           1580 m   0 s     87 s  provisional
+        H         G                H         460 m (80 km/h, 0‰)  H          -            980 m   0 s     57 s  provisional
+
+        Line headway: 190 s
+        Trains an hour: 18
+        Limiting block: C, which holds signal B
         """,
       usual_rates,
     )

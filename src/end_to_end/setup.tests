@@ -13,6 +13,9 @@ pub const overlap_header = "{header},overlap_m"
 pub const stations_header = "station,signal,distance_m,dwell_s"
 pub const example_blocks = Text(example_line.trim_prefix("{header}\n"))
 
+// The example's train, with a row of zeros so that its table covers every low speed.
+pub const train_from_rest = example_train.replace("\n40,", "\n0,0,0,0,0\n40,")
+
 pub data Rates { acceleration: Text, deceleration: Text }
 
 pub fn Rates.options(self) -> Text {
