@@ -178,13 +178,13 @@ Reading the files' cells, and putting the figures into the report's text, are on
   does. "Stops by" is the first signal that will do, and the entry is the mildest that will.
 - A higher speed or a steeper fall never looks up a shorter distance.
 - **Overlaps, rates and stations never change a warning,** its provisional mark, the signal that a train
-  stops by or its stopping distance (src/overlapping.stet and src/lengthening.stet).
+  stops by or its stopping distance (src/rules/own_overlaps.stet and src/rules/rates_and_stations.stet).
 
 **Proved of headways:**
 - **A following train never sights a warning,** if it makes the same journey as the leading train, at
   least the line's headway later. For the whole of a signal's sighting time, the leading train's tail is
   clear of the overlap past that signal's block, and past every block that it warns of. Each overlap is
-  that of the signal at the block's end, or else `--overlap` (src/following.stet).
+  that of the signal at the block's end, or else `--overlap` (src/rules/following_trains.stet).
 - Of those blocks, a signal waits for the one that's freed last, or the furthest if they tie. Its run ends
   as that block is freed. If every overlap is empty or equal to `--overlap`, it's always the furthest.
 - A signal's headway is the sighting time plus the time of its run, rounded up to a second. The line's
@@ -201,7 +201,7 @@ Reading the files' cells, and putting the figures into the report's text, are on
   near the start.
 - **Adding blocks at either end changes no signal's unmarked headway,** and moves no unmarked warning from
   the signal named for it. That holds with rates, and with stations in the new blocks, so long as the
-  longer line isn't refused. It doesn't cover the line's headway (src/extending.stet).
+  longer line isn't refused. It doesn't cover the line's headway (src/rules/added_blocks.stet).
 
 **Proved of checks:**
 - **A file gets a check just if its last character isn't a line feed,** once and in order. A block gets one

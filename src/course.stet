@@ -4,7 +4,7 @@
 part proofs/course
 
 import ./driving { Driving, Rates }
-import ./journeys { Journey, Timed, squared_speed_after }
+import ./rules/journeys { Journey, Timed, squared_speed_after }
 import ./line { Block, Line }
 import ./running { Leg }
 import ./stages { MovingSpeed, SquaredSpeed, Stage, squared_change }

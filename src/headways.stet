@@ -1,7 +1,7 @@
 // Works out each signal's headway, and the line's.
 import ./course { Course }
 import ./driving { Driving }
-import ./journeys { Journey }
+import ./rules/journeys { Journey }
 import ./line { Line }
 import ./running
 import ./train { Train }

@@ -2,7 +2,7 @@
 // slows as its head enters a slower block, and speeds up only when its tail has left.
 part proofs/running
 
-import ./journeys { Journey }
+import ./rules/journeys { Journey }
 import ./line { Line }
 import ./units { Distance, Length, Position, Seconds, Speed }
 

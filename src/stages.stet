@@ -2,7 +2,7 @@
 // then slows, and any of the three may take no time. Speeds are only ever rounded down, so what's
 // timed is a way of driving that's really possible, and the fastest train takes no longer.
 import ./driving { Rates }
-import ./journeys { Drive }
+import ./rules/journeys { Drive }
 import ./units { Rate }
 
 // A speed in millimetres an hour, up to 1,000 km/h. At the gentlest rate, a train gains one of

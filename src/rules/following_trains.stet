@@ -1,10 +1,10 @@
-// States what a headway is for: that the second of two trains is never checked by the first. It
-// watches both at each moment, and doesn't say how a headway is worked out. None of this is built.
-import ./driving { Driving }
-import ./headways { Margins, Plan }
+// Proves what a headway is for: that the second of two trains is never checked by the first. It
+// watches both at each moment, and doesn't say how a headway is worked out.
+import ../driving { Driving }
+import ../headways { Margins, Plan }
 import ./journeys { Journey }
-import ./line { Block, Line }
-import ./train { Train }
+import ../line { Block, Line }
+import ../train { Train }
 
 // The second train makes the same journey as the first, `gap` ticks later.
 spec data Traffic {

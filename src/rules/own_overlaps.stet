@@ -1,10 +1,9 @@
-// States what a signal's own overlap leaves alone. It doesn't say how a plan is worked out. None of
-// this is built.
-import ./driving { Driving }
-import ./headways { Margins }
-import ./line { Line }
-import ./train { Train }
-import ./warnings { Stop }
+// Proves what a signal's own overlap leaves alone. It doesn't say how a plan is worked out.
+import ../driving { Driving }
+import ../headways { Margins }
+import ../line { Line }
+import ../train { Train }
+import ../warnings { Stop }
 
 spec fn differ_only_in_overlaps(one: Line, other: Line) -> Bool {
   one.blocks.size == other.blocks.size and every index, block in one.blocks {

@@ -1,9 +1,9 @@
-// States that rates and stations can only add time. It compares two plans, and doesn't say how
-// either is worked out. None of this is built.
-import ./driving { Driving }
-import ./headways { Margins }
-import ./line { Line }
-import ./train { Train }
+// Proves that rates and stations can only add time. It compares two plans, and doesn't say how
+// either is worked out.
+import ../driving { Driving }
+import ../headways { Margins }
+import ../line { Line }
+import ../train { Train }
 
 pub proof fn rates_and_stations_only_add_time(
   line: Line,

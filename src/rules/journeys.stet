@@ -1,8 +1,8 @@
-// Describes how a train moves, for the claims about running times and headways. None of this is
-// built, and it shares nothing with the code that times a run.
-import ./driving { Driving, Rates }
-import ./line { Line }
-import ./units { Length, Speed }
+// Describes how a train moves, for the claims about running times and headways. Only the prover
+// uses it, and it shares nothing with the code that times a run.
+import ../driving { Driving, Rates }
+import ../line { Line }
+import ../units { Length, Speed }
 
 // `departures[n]` is when the train's head leaves the point n millimetres past the first signal.
 // Times are in ticks, and a tick can be as short as it takes for none of them to be rounded.

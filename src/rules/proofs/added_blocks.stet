@@ -1,6 +1,6 @@
 // Shows that a stop or a run comes out the same on a longer line, if the whole train is within the
 // shorter one throughout.
-part of extending
+part of added_blocks
 
 // More blocks never bring a warning nearer, and move it back only if it started near the start.
 proof fn same_warning(lines: Lines, short: Plan, long: Plan, index: Size) {

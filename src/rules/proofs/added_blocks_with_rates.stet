@@ -1,5 +1,5 @@
 // Shows that a run with rates takes the same time on a longer line, if it has room at both ends.
-part of extending
+part of added_blocks
 
 import ../journeys
 

@@ -1,16 +1,16 @@
-// States what "provisional" is for: that no other figure rests on track that wasn't entered. It
-// compares a line with a longer one, and doesn't say what's marked. None of this is built.
-part proofs/extending, proofs/extending_course
+// Proves what "provisional" is for: that no other figure rests on track that wasn't entered. It
+// compares a line with a longer one, and doesn't say what's marked.
+part proofs/added_blocks, proofs/added_blocks_with_rates
 
-import ./course { Course }
-import ./driving { Driving, Rates }
-import ./headways { Margins, Plan, Signal }
-import ./line { Line }
-import ./running { Leg }
-import ./stations { Station }
-import ./train { Train }
-import ./units { Distance, Position }
-import ./warnings { Stop }
+import ../course { Course }
+import ../driving { Driving, Rates }
+import ../headways { Margins, Plan, Signal }
+import ../line { Line }
+import ../running { Leg }
+import ../stations { Station }
+import ../train { Train }
+import ../units { Distance, Position }
+import ../warnings { Stop }
 
 // `long` is meant to be `short` with `added` blocks put before it, and any number after it.
 spec data Lines { short: Line, long: Line, added: Size, train: Train }
