@@ -1,4 +1,4 @@
-// Times a train that accelerates and slows at given rates, and stops at stations. Each leg of its
+// Times a train that accelerates and slows at given rates, and calls at stations. Each leg of its
 // run becomes a stage, entered as fast as what's behind allows, and left as fast as what's ahead
 // does.
 part proofs/course
@@ -143,7 +143,7 @@ pub fn Course.new(line: Line, train_length: Length, driving: Driving) -> Course 
   }
 }
 
-// Whether `limit` is the lowest that the leg, the blocks behind it and the stops behind it allow.
+// Whether `limit` is the lowest that the leg, the blocks behind it and the calls behind it allow.
 pub spec fn Course.is_entry_limit(self, leg: Leg, limit: Int) -> Bool {
   (rates, tail) = (@driving.rates, leg.from.units - @train_length.units)
   own = leg.speed.units * 1000 * leg.speed.units * 1000
@@ -163,7 +163,7 @@ pub spec fn Course.is_entry_limit(self, leg: Leg, limit: Int) -> Bool {
       }))
 }
 
-// Whether `limit` is the lowest that the leg, the blocks ahead of it and the stops ahead allow.
+// Whether `limit` is the lowest that the leg, the blocks ahead of it and the calls ahead allow.
 pub spec fn Course.is_exit_limit(self, leg: Leg, limit: Int) -> Bool {
   (rates, head) = (@driving.rates, leg.to.units)
   own = leg.speed.units * 1000 * leg.speed.units * 1000
@@ -264,20 +264,20 @@ const most_per_millimetre = 3_607_200_000_000
 
 // Whether the legs join up, are as fast as the blocks allow, and end just where they have to.
 pub spec fn Course.is_run(self, legs: [Leg]) -> Bool {
-  stops = @driving.stations.all
+  calls = @driving.stations.all
   every i, leg in legs {
     leg.keeps_to_speeds(@line, @train_length)
       and leg.is_at_full_speed(@line, @train_length)
       and leg.speed <= max_kmh
-      and (every station in stops { station.position <= leg.from or station.position >= leg.to })
+      and (every station in calls { station.position <= leg.from or station.position >= leg.to })
       and (i == 0
         or leg.from == legs[i - 1].to
           and (leg.speed != legs[i - 1].speed
-            or any station in stops { station.position == leg.from }))
+            or any station in calls { station.position == leg.from }))
   }
 }
 
-// Adds the legs as far as the next stop, or the run's end.
+// Adds the legs as far as the next call, or the run's end.
 fn Course.add_legs(self, edit run: List<Leg>, from: Distance, to: Position) {
   proved require from < to, run.size <= from.units, @is_run(run)
   proved require every station in @driving.stations.all {
@@ -305,7 +305,7 @@ fn Course.add_legs(self, edit run: List<Leg>, from: Distance, to: Position) {
   run.append(more)
 }
 
-// Divides a run into legs, which end where the speed limit changes and at each stop.
+// Divides a run into legs, which end where the speed limit changes and at each call.
 pub fn Course.legs(self, from: Distance, to: Position) -> List<Leg> {
   require from < to
 
@@ -375,7 +375,7 @@ pub spec fn lacks_room(line: Line, train_length: Length, rates: Rates, from: Int
   }
 }
 
-// Whether a stop or a slow block beyond either end of the line could hold the train back during a
+// Whether a call or a slow block beyond either end of the line could hold the train back during a
 // run.
 pub fn Course.is_near_an_end(self, from: Distance, to: Position) -> Bool {
   claim never panics

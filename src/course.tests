@@ -9,9 +9,9 @@ fn time(
   blocks: [(Length, Gradient, Speed)],
   from: Distance,
   to: Position,
-  stops: [(Distance, Dwell)] = [],
+  calls: [(Distance, Dwell)] = [],
 ) -> i128 {
-  (line, driving) = (line_of(blocks), driving_of(0.5, 0.4, stops))
+  (line, driving) = (line_of(blocks), driving_of(0.5, 0.4, calls))
   Course.new(line, 200, driving).nanoseconds(from, to)
 }
 
@@ -44,7 +44,7 @@ test "rounding doesn't add up over many blocks that the train accelerates throug
   expect 20 * second <= time(blocks, 1200, 1500) <= 20 * second + 100_000
 }
 
-test "a stop costs its slowing, its dwell and its accelerating" {
+test "a call costs its slowing, its dwell and its accelerating" {
   expect time([(5000, 0, 72)], 500, 1400, [(1000, 30.5)]) == (50 + 40) * second + 30_500_000_000
   expect time([(5000, 0, 72)], 500, 1400, [(1000, 0)]) == (50 + 40) * second
 }
@@ -54,12 +54,12 @@ test "a dwell counts at the end of a run, but not at its start" {
   expect time([(5000, 0, 72)], 1000, 1400, [(1000, 30)]) == 40 * second
 }
 
-test "a stop outside the run still holds the train back" {
+test "a call outside the run still holds the train back" {
   expect time([(5000, 0, 72)], 500, 875, [(1000, 30)]) == 25 * second
   expect time([(5000, 0, 72)], 1100, 1400, [(1000, 30)]) == 20 * second
 }
 
-test "between close stops, the train accelerates until it must slow" {
+test "between close calls, the train accelerates until it must slow" {
   expect time([(5000, 0, 72)], 500, 1625, [(1000, 1), (1225, 2)]) == (50 + 1 + 45 + 2 + 40) * second
 }
 

@@ -6,14 +6,14 @@ import ./line { Line }
 import ./running
 import ./train { Train }
 import ./units { Distance, Metres, Position, Time }
-import ./warnings { Stop }
+import ./warnings { Warning }
 
 // `overlap` is for the signals that have none of their own, and for the end of the line.
 pub data Margins { sighting: Time, overlap: Distance }
 
 // A figure is provisional if it rests on track before the line or after it, which wasn't entered.
 pub data Signal {
-  warning: Stop?,                // how a train is stopped when this signal is at danger
+  warning: Warning?,             // how a train is stopped when this signal is at danger
   is_warning_provisional: Bool,  // whether that starts at a signal near the start
   waits_for: Size,               // the block that's freed last, of those that hold this signal
   run: Metres,                   // how far the leading train runs from here until that one is free
@@ -30,25 +30,28 @@ pub type TooShort {}
 
 // Whether a train in `block` keeps `signal` at danger or at a warning. If the block's warning
 // starts before the line does, that goes for every signal up to the block.
-fn holds(block: Size, warning: Stop?, signal: Size) -> Bool {
+fn holds(block: Size, warning: Warning?, signal: Size) -> Bool {
   claim result
-    == (signal <= block and (warning is none or warning is some(stop) and stop.from <= signal))
+    == (signal <= block and (warning is none or warning is some(given) and given.from <= signal))
 
   (warning?.from else 0) <= signal <= block
 }
 
 // Warnings start in the order of their signals, so the blocks that hold a signal are adjacent.
-fn furthest_holder(stops: [Stop?], signal: Size) -> Size {
-  proved require signal < stops.size, warnings.are_in_order(stops)
+fn furthest_holder(all_warnings: [Warning?], signal: Size) -> Size {
+  proved require signal < all_warnings.size, warnings.are_in_order(all_warnings)
 
-  claim signal <= result < stops.size
-  claim every block in signal + 1..result + 1 { holds(block, stops[block], signal) }
-  claim every block, warning in stops {
+  claim signal <= result < all_warnings.size
+  claim every block in signal + 1..result + 1 { holds(block, all_warnings[block], signal) }
+  claim every block, warning in all_warnings {
     if holds(block, warning, signal) { block <= result }
   }
 
   var block = signal
-  while block + 1 < stops.size and holds(block + 1, stops[block + 1], signal) { block += 1 }
+  while block + 1 < all_warnings.size and holds(block + 1, all_warnings[block + 1], signal) {
+    block += 1
+  }
+
   block
 }
 
@@ -179,15 +182,15 @@ pub fn plan(line: Line, train: Train, margins: Margins, driving: Driving? = none
   claim never panics
   claim terminates
 
-  // A line is accepted just if it's within the table, has room for a stop, and isn't too fast for
-  // rates.
+  // A line is accepted just if it's within the table, has room for a warning, and isn't too fast
+  // for rates.
   claim succeeds
     == (warnings.is_within_table(line, train)
-      and (any stop: Stop { stop.is_safe(line, train) })
+      and (any warning: Warning { warning.is_safe(line, train) })
       and (driving is none or every block in line.blocks { block.speed <= 1000 }))
   claim if succeeds {
     result.signals.size == line.blocks.size and every index, signal in result.signals {
-      if signal.warning is some(stop) { stop.to <= index and stop.is_safe(line, train) }
+      if signal.warning is some(warning) { warning.to <= index and warning.is_safe(line, train) }
     }
   }
 
@@ -199,8 +202,8 @@ pub fn plan(line: Line, train: Train, margins: Margins, driving: Driving? = none
 
   // The warnings come from the line and the train alone.
   claim if succeeds {
-    warnings.find(line, train) returns stops
-      and every index, signal in result.signals { signal.warning == stops[index] }
+    warnings.find(line, train) returns all_warnings
+      and every index, signal in result.signals { signal.warning == all_warnings[index] }
   }
 
   // No signal is clear while a block that holds it is occupied, and it waits for no other.
@@ -253,7 +256,7 @@ pub fn plan(line: Line, train: Train, margins: Margins, driving: Driving? = none
   claim if succeeds {
     every signal in result.signals {
       signal.is_warning_provisional
-        == (signal.warning is some(stop) and line.blocks[stop.from].start - train.length < 0)
+        == (signal.warning is some(warning) and line.blocks[warning.from].start - train.length < 0)
     }
   }
 
@@ -289,16 +292,17 @@ pub fn plan(line: Line, train: Train, margins: Margins, driving: Driving? = none
     }
   }
 
-  stops = warnings.find(line, train)
-  if stops.all(stop => stop is none) { fail TooShort {} }
+  all_warnings = warnings.find(line, train)
+  if all_warnings.all(warning => warning is none) { fail TooShort {} }
 
   route: Course? = if driving is some(given) { Course.new(line, train.length, given) } else { none }
 
   var signals = List<Signal>()
   for index, block in line.blocks {
     invariant every i, signal in signals {
-      signal.warning == stops[i]
-        and signal.waits_for == last_freed(line, train, margins, i, furthest_holder(stops, i))
+      signal.warning == all_warnings[i]
+        and signal.waits_for
+          == last_freed(line, train, margins, i, furthest_holder(all_warnings, i))
     }
 
     invariant every i, signal in signals {
@@ -309,7 +313,7 @@ pub fn plan(line: Line, train: Train, margins: Margins, driving: Driving? = none
       signal.headway == headway(line, train, margins, i, signal.waits_for) + signal.lost
     }
 
-    waits_for = last_freed(line, train, margins, index, furthest_holder(stops, index))
+    waits_for = last_freed(line, train, margins, index, furthest_holder(all_warnings, index))
     free = free_at(line, train, margins, waits_for)
     instant = headway(line, train, margins, index, waits_for)
     var lost = 0, is_near_an_end = is_near_start(line, train, index) or free > line.length()
@@ -319,8 +323,9 @@ pub fn plan(line: Line, train: Train, margins: Margins, driving: Driving? = none
     }
 
     signals.push(Signal {
-      warning: stops[index],
-      is_warning_provisional: stops[index] is some(stop) and is_near_start(line, train, stop.from),
+      warning: all_warnings[index],
+      is_warning_provisional: all_warnings[index] is some(warning)
+        and is_near_start(line, train, warning.from),
       waits_for,
       run: free - block.start,
       headway: instant + lost,

@@ -100,7 +100,7 @@ type ListedGradient = Gradient where -20 <= it <= 10
 type ListedSpeed = Speed where 36 <= it <= 144
 data AnyBlock { length: ShortLength, gradient: ListedGradient, speed: ListedSpeed }
 
-// The first block has room for any stop, so the line is never too short.
+// The first block has room for any warning, so the line is never too short.
 fn signals_after_approach(blocks: [AnyBlock]) -> List<Signal> {
   var all: List<(Length, Gradient, Speed)> = [(3000, 0, 72), (100, 0, 72)]
   for block in blocks { all.push((block.length, block.gradient, block.speed)) }

@@ -198,8 +198,8 @@ fn is_too_near(world: World, room: Int, rate: Int) -> Bool {
 
 // Returns the report's cell for the stations of a run, and a space, if it has that column.
 fn calls_cell(world: World, signal: Int, block: Int) -> Text {
-  halts = world.driven?.halts else return ""
-  calls = halts.filter(it => world.start(signal) < world.position(it) <= freed_at(world, block))
+  all_calls = world.driven?.calls else return ""
+  calls = all_calls.filter(it => world.start(signal) < world.position(it) <= freed_at(world, block))
   if calls.is_empty() { "- " } else { "{calls.map(it => it.name).join(", ")} " }
 }
 
@@ -209,7 +209,7 @@ fn check_lines(world: World) -> List<Text> {
   var lines = List<Text>()
   if not world.endings.line.is_line_break { lines.push("Check: the line's {cut_short}") }
   if not world.endings.train.is_line_break { lines.push("Check: the train's {cut_short}") }
-  if world.driven?.halts is not none and not world.endings.stations.is_line_break {
+  if world.driven?.calls is not none and not world.endings.stations.is_line_break {
     lines.push("Check: the stations' {cut_short}")
   }
 
@@ -263,7 +263,7 @@ pub fn expected_lines(world: World, printed: [Int]) -> List<Text> {
 
   var lines = List<Text>()
   for signal, block in last_blocks {
-    stop = if warnings[signal] is some((from, to)) {
+    warning_cells = if warnings[signal] is some((from, to)) {
       cell = cell_between(world, from, to)
       conditions = "{decimal(cell.speed)} km/h, {decimal(cell.gradient)}‰"
       mark = if is_near_start[from] { " (provisional)" } else { "" }
@@ -282,7 +282,9 @@ pub fn expected_lines(world: World, printed: [Int]) -> List<Text> {
 
     calls = calls_cell(world, signal, block)
     lost = if world.driven is none { "" } else { "{headways[signal] - instant[signal]} s " }
-    lines.push("S{signal} {stop} S{block} {calls}{run} m {lost}{headways[signal]} s{notes}")
+    lines.push(
+      "S{signal} {warning_cells} S{block} {calls}{run} m {lost}{headways[signal]} s{notes}"
+    )
   }
 
   limiting = headways.find(longest) else panic("it's one of them")

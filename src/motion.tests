@@ -29,8 +29,8 @@ fn limits(world: World, driven: Driven) -> List<Limit> {
     all.extend(keep_to(F64(section.speed) / 3.6, F64(world.start(index)), left, driven))
   }
 
-  for halt in driven.halts else [] {
-    position = F64(world.position(halt))
+  for call in driven.calls else [] {
+    position = F64(world.position(call))
     all.extend(keep_to(0.0, position, position, driven))
   }
 
@@ -72,8 +72,8 @@ pub fn timing(world: World, driven: Driven, from: Int, to: Int) -> Timing {
     if after - before > 0.000_001 and slopes.last() != lowest.slope { slopes.push(lowest.slope) }
   }
 
-  for halt in driven.halts else [] {
-    if from < world.position(halt) <= to { seconds += F64(halt.dwell) / 1000.0 }
+  for call in driven.calls else [] {
+    if from < world.position(call) <= to { seconds += F64(call.dwell) / 1000.0 }
   }
 
   Timing { seconds, slopes }

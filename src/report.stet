@@ -32,10 +32,10 @@ fn signal_row(
 ) -> List<Text> {
   signal = plan.signals[index]
   var row: List<Text> = [line.blocks[index].signal]
-  if signal.warning is some(stop) {
-    row.push("{line.blocks[stop.from].signal}{caveat(signal.is_warning_provisional)}")
-    row.push(line.blocks[stop.to].signal)
-    row.push(entry_text(stop.entry))
+  if signal.warning is some(warning) {
+    row.push("{line.blocks[warning.from].signal}{caveat(signal.is_warning_provisional)}")
+    row.push(line.blocks[warning.to].signal)
+    row.push(entry_text(warning.entry))
   } else {
     row.extend(["before the line", "-", "-"])
   }

@@ -28,14 +28,14 @@ pub fn line_of(blocks: [(Length, Gradient, Speed)], overlaps: [(Int, Distance)] 
 
 pub fn sample_train() -> Train { Train { length: 200, braking: sample_table() } }
 
-// Takes each stop's position and dwell.
+// Takes each call's position and dwell.
 pub fn driving_of(
   acceleration: Rate,
   deceleration: Rate,
-  stops: [(Distance, Dwell)] = [],
+  calls: [(Distance, Dwell)] = [],
 ) -> Driving {
   var stations = Stations.new()
-  for (position, dwell) in stops {
+  for (position, dwell) in calls {
     stations.add(Station { name: "{position}", position, dwell })
   }
 

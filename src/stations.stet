@@ -1,7 +1,7 @@
-// The stations at which both trains stop, in the direction of travel.
+// The stations at which both trains call, in the direction of travel.
 import ./units { Distance, Dwell, Position }
 
-// `position` is where the train's head stops, counted from the line's first signal.
+// `position` is where the train's head stands, counted from the line's first signal.
 pub data Station { name: Text, position: Distance, dwell: Dwell }
 
 pub type Stations { pub readonly all: List<Station> }
@@ -21,7 +21,7 @@ pub fn Stations.add(edit self, take station: Station) {
   @all.push(station)
 }
 
-// Returns how many stops a train has made when its head leaves `position`.
+// Returns how many calls a train has made when its head leaves `position`.
 fn Stations.made_by(self, position: Position) -> Size {
   claim result <= @all.size
   claim every index, station in @all { (index < result) == (station.position <= position) }
@@ -29,7 +29,7 @@ fn Stations.made_by(self, position: Position) -> Size {
   @all.partition_point(station => station.position <= position)
 }
 
-// Returns the last stop that's at `position` or before it.
+// Returns the last station that's at `position` or before it.
 pub fn Stations.last_by(self, position: Position) -> read Station? {
   claim if result is some(last) { last.position <= position and @all.has(last) }
   claim every station in @all {
@@ -39,7 +39,7 @@ pub fn Stations.last_by(self, position: Position) -> read Station? {
   @all[..@made_by(position)].last()
 }
 
-// Returns the first stop that's at `position` or after it.
+// Returns the first station that's at `position` or after it.
 pub fn Stations.first_from(self, position: Position) -> read Station? {
   claim if result is some(next) { next.position >= position and @all.has(next) }
   claim every station in @all {
@@ -49,7 +49,7 @@ pub fn Stations.first_from(self, position: Position) -> read Station? {
   @all.get(@all.partition_point(station => station.position < position))
 }
 
-// Returns 0 if there's no stop there.
+// Returns 0 if there's no station there.
 pub fn Stations.dwell_at(self, position: Position) -> Dwell {
   claim every station in @all {
     if station.position == position { result == station.dwell }

@@ -106,8 +106,8 @@ pub data DrawnWorld {
 pub data Section { length: Int, gradient: Int, speed: Int, overlap: Int? = none }
 pub data Cell { speed: Int, gradient: Int, distance: Int }
 
-pub data Halt { name: Text, section: Int, distance: Int, dwell: Int }
-pub data Driven { acceleration: Int, deceleration: Int, halts: List<Halt>? }
+pub data Call { name: Text, section: Int, distance: Int, dwell: Int }
+pub data Driven { acceleration: Int, deceleration: Int, calls: List<Call>? }
 
 pub data World {
   sections: List<Section>,
@@ -121,7 +121,7 @@ pub data World {
 
 pub fn World.start(self, section: Int) -> Int { @sections[..section].sum(it => it.length) }
 
-pub fn World.position(self, halt: Halt) -> Int { @start(halt.section) + halt.distance }
+pub fn World.position(self, call: Call) -> Int { @start(call.section) + call.distance }
 
 // Speed, gradient and stopping distance.
 const usual_cells: List<(Int, Int, Int)> = [
@@ -296,7 +296,7 @@ fn even_rate(edit rng: Rng) -> Int {
   if rng.below(2) == 0 { round_rates[rng.below(round_rates.size)] } else { 10 + rng.below(4991) }
 }
 
-// Stops are often at a signal or at the end of a run, or a millimetre from those or each other.
+// Calls are often at a signal or at the end of a run, or a millimetre from those or each other.
 fn World.even_distances(self, section: Section, edit rng: Rng) -> List<Int> {
   var distances = List<Int>()
   for _ in 0..max(rng.below(6) - 2, 0) {
@@ -319,29 +319,29 @@ fn World.even_distances(self, section: Section, edit rng: Rng) -> List<Int> {
 
 // Returns the world with rates, and usually with a stations' file.
 pub fn World.with_driving(self, seed: u64) -> World {
-  var rng = random.new(seed), halts = List<Halt>()
+  var rng = random.new(seed), calls = List<Call>()
   for index, section in @sections {
     for distance in @even_distances(section, edit rng) {
       dwell = [0, 30_000, 3_600_000, rng.below(90_000)][rng.below(4)]
-      halts.push(Halt { name: "P{halts.size}", section: index, distance, dwell })
+      calls.push(Call { name: "P{calls.size}", section: index, distance, dwell })
     }
   }
 
   driven = Driven {
     acceleration: even_rate(edit rng),
     deceleration: even_rate(edit rng),
-    halts: if rng.below(4) == 0 { none } else { halts },
+    calls: if rng.below(4) == 0 { none } else { calls },
   }
 
   World { ..self, driven }
 }
 
-// Returns the world with only some of its sections, and the stops that are in those.
+// Returns the world with only some of its sections, and the calls that are in those.
 pub fn World.cut(self, first: Int, end: Int) -> World {
   var part = World { ..self, sections: @sections[first..end] }
-  if edit part.driven is some(driven) and edit driven.halts is some(halts) {
-    halts.retain(halt => first <= halt.section < end)
-    for edit halt in halts { halt.section -= first }
+  if edit part.driven is some(driven) and edit driven.calls is some(calls) {
+    calls.retain(call => first <= call.section < end)
+    for edit call in calls { call.section -= first }
   }
 
   part
@@ -406,7 +406,7 @@ pub fn World.train_file(self) -> Text {
 
 pub fn World.stations_file(self) -> Text {
   var text = "station,signal,distance_m,dwell_s\n"
-  for it in @driven?.halts else [] {
+  for it in @driven?.calls else [] {
     text.add("{it.name},S{it.section},{decimal(it.distance)},{decimal(it.dwell)}\n")
   }
 
@@ -418,7 +418,7 @@ pub fn World.options(self) -> Text {
   if @driven is some(driven) {
     text.add(" --acceleration {decimal(driven.acceleration)}")
     text.add(" --deceleration {decimal(driven.deceleration)}")
-    if driven.halts is not none { text.add(" --stations stations.csv") }
+    if driven.calls is not none { text.add(" --stations stations.csv") }
   }
 
   text

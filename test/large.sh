@@ -71,7 +71,7 @@ expect_line 'Line headway: 9001000000000 s (provisional)'
 expect_line 'Limiting block: A, which holds signal A'
 
 # Three billion metres at 1,000 km/h take 10,800,000 s. Stopping from that speed loses 13,888.9 s,
-# and so does reaching it again. A second stop a millimetre on takes 0.6 s more.
+# and so does reaching it again. A second call a millimetre on takes 0.6 s more.
 stations_header=station,signal,distance_m,dwell_s
 printf 'length_m,1e9\nspeed_kmh,0\n1000,1\n' > train.csv
 printf '%s\nA,5e8,0,1000\nB,5e8,0,1000\n' "$header" > line.csv
@@ -79,7 +79,7 @@ printf '%s\nP,A,5e8,3600\nQ,B,0.001,3600\n' "$stations_header" > stations.csv
 "$PROGRAM" line.csv train.csv --sighting 1e9 --overlap 1e9 $rates --stations stations.csv > out
 expect_line 'Line headway: 1010834979 s (provisional)'
 
-# A million blocks with a stop in each. From rest to rest, a kilometre takes 632.5 s, so a run of
+# A million blocks with a call in each. From rest to rest, a kilometre takes 632.5 s, so a run of
 # two blocks is twice that and two dwells. Every signal but the last has such a run.
 printf 'length_m,1\nspeed_kmh,0\n1000,1000\n' > train.csv
 awk -v header="$header" 'BEGIN {

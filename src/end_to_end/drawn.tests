@@ -106,7 +106,7 @@ test "trains that follow as the report allows never sight a warning" (drawn: Any
   with_example(() => check_following(drawn.world(), pick))
 }
 
-test "trains with rates and stops never sight a warning" (drawn: AnyWorld, seed: u64, pick: u8)
+test "trains with rates and calls never sight a warning" (drawn: AnyWorld, seed: u64, pick: u8)
     with scenarios {
   with_example(() => check_following(drawn.world().with_driving(seed), pick))
 }
@@ -123,7 +123,7 @@ test "with rates, more blocks and stations change only what's provisional" (
   with_example(() => check_cuts(drawn.world().with_driving(seed)))
 }
 
-test "rates and each further stop never shorten a headway, or change a warning or a run" (
+test "rates and each further call never shorten a headway, or change a warning or a run" (
   drawn: AnyWorld,
   seed: u64,
   pick: u8,
@@ -134,10 +134,10 @@ test "rates and each further stop never shorten a headway, or change a warning o
     // The sighting times put a headway without rates just on a second, and just over it.
     for world in model.with_close_calls(drawn.world(), pick) {
       driven = world.with_driving(seed).driven else panic("it has rates")
-      halts = driven.halts else []
+      calls = driven.calls else []
       var before = rows_for(world)
-      for count in 0..=halts.size {
-        more = World { ..world, driven: Driven { ..driven, halts: copy halts[..count] } }
+      for count in 0..=calls.size {
+        more = World { ..world, driven: Driven { ..driven, calls: copy calls[..count] } }
         after = rows_for(more)
         expect after.map(row => row.signal) == before.map(row => row.signal)
         for signal, row in after {
@@ -203,7 +203,7 @@ test "a file that's cut anywhere but after a line break is refused, or gets a ch
       ("line.csv", "line's", world.line_file()),
       ("train.csv", "train's", world.train_file()),
     ]
-    if world.driven?.halts is not none {
+    if world.driven?.calls is not none {
       files.push(("stations.csv", "stations'", world.stations_file()))
     }
 

@@ -96,7 +96,7 @@ test "rows that are padded like the heading are read, and blank ones needn't be"
   })
 }
 
-test "a shorter overlap loses less time after a stop" with scenarios {
+test "a shorter overlap loses less time after a call" with scenarios {
   with_example(() => {
     set_overlaps(example_blocks, ["", "", "", "", "", "45", ""])
     expect run_stations(with_rates, "Ashby,S9,780,45\n") == reported(
@@ -119,7 +119,7 @@ test "a shorter overlap loses less time after a stop" with scenarios {
   })
 }
 
-test "a shorter overlap can end a run before a stop" with scenarios {
+test "a shorter overlap can end a run before a call" with scenarios {
   with_example(() => {
     set_train_length("100")
     set_overlaps(level_blocks([600; 8]), ["", "", "", "", "50", "", "", ""])

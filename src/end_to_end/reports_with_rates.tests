@@ -104,7 +104,7 @@ test "the example's report with a station" with scenarios {
   })
 }
 
-test "a stop at a signal counts toward the runs before it, and not that signal's" with scenarios {
+test "a call at a signal counts toward the runs before it, and not that signal's" with scenarios {
   with_example(() => {
     set_train_length("120")
     blocks = """

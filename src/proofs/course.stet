@@ -18,7 +18,7 @@ proof fn leg_takes_long_enough(course: Course, journey: Journey, leg: Leg) {
   prove course.is_entry_limit(leg, course.entry_limit(leg))
   prove course.is_exit_limit(leg, course.exit_limit(leg))
   prove drive.keeps_to_speeds(course.line, course.train_length, course.driving.rates)
-  prove drive.makes_stops(course.driving)
+  prove drive.makes_calls(course.driving)
   prove drive.moves_within(course.driving.rates, stage.nanoseconds(course.driving.rates))
   rival = Timed { drive, nanoseconds: course.leg_nanoseconds(leg) }
   prove rival.is_allowed(course.line, course.train_length, course.driving)

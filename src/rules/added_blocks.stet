@@ -10,7 +10,7 @@ import ../running { Leg }
 import ../stations { Station }
 import ../train { Train }
 import ../units { Distance, Position }
-import ../warnings { Stop }
+import ../warnings { Warning }
 
 // `long` is meant to be `short` with `added` blocks put before it, and any number after it.
 spec data Lines { short: Line, long: Line, added: Size, train: Train }
@@ -31,26 +31,26 @@ spec fn Lines.agree(self) -> Bool {
     }
 }
 
-// Both lines have the same stops within the short one. The long one may have any others.
-spec fn Lines.share_stops(self, short: [Station], long: [Station]) -> Bool {
+// Both lines have the same calls within the short one. The long one may have any others.
+spec fn Lines.share_calls(self, short: [Station], long: [Station]) -> Bool {
   @short.blocks.last() is some(last)
-    and (every stop in short {
-      any same in long { @is_same_stop(stop, same) }
+    and (every station in short {
+      any same in long { @is_same_call(station, same) }
     })
     and every same in long {
       if 0 < same.position.units - @shift() <= last.end.units {
-        any stop in short { @is_same_stop(stop, same) }
+        any station in short { @is_same_call(station, same) }
       }
     }
 }
 
-spec fn Lines.is_same_stop(self, short: Station, long: Station) -> Bool {
+spec fn Lines.is_same_call(self, short: Station, long: Station) -> Bool {
   long.position.units == @shift() + short.position.units and long.dwell == short.dwell
 }
 
 spec fn Lines.are_driven_alike(self, short: Driving?, long: Driving?) -> Bool {
   if short is some(one) and long is some(other) {
-    one.rates == other.rates and @share_stops(one.stations.all, other.stations.all)
+    one.rates == other.rates and @share_calls(one.stations.all, other.stations.all)
   } else {
     short is none and long is none
   }
@@ -71,8 +71,8 @@ pub proof fn more_blocks_change_only_provisional_figures(
       and headways.plan(lines.long, lines.train, margins, long_driving) returns long {
     (before, after) = (short.signals[index], long.signals[lines.added + index])
     (before.is_headway_provisional or after.headway == before.headway)
-      and if before.warning is some(stop) and not before.is_warning_provisional {
-        after.warning is some(same) and same.from == lines.added + stop.from
+      and if before.warning is some(warning) and not before.is_warning_provisional {
+        after.warning is some(same) and same.from == lines.added + warning.from
       }
   }
 
@@ -92,10 +92,10 @@ pub proof fn more_blocks_change_only_provisional_figures(
       // blocks do on both lines, and each has the same overlap past it.
       last = lines.short.blocks.size - 1
       prove after.waits_for == lines.added + before.waits_for by {
-        prove short.signals[last].warning is some(stop) and stop.from > index
+        prove short.signals[last].warning is some(warning) and warning.from > index
         same_warning(lines, short, long, last)
-        prove long.signals[lines.added + last].warning is some(stop)
-          and stop.from > lines.added + index
+        prove long.signals[lines.added + last].warning is some(warning)
+          and warning.from > lines.added + index
         other = after.waits_for - lines.added
         prove index <= other < last and before.waits_for < last
         same_warning(lines, short, long, before.waits_for)

@@ -52,7 +52,7 @@ spec fn Traffic.is_clear(self, plan: Plan, signal: Int, now: Int) -> Bool {
   every index, block in @line.blocks {
     index < signal
       or @is_free(block, now)
-      or plan.signals.get(index)?.warning is some(stop) and stop.from > signal
+      or plan.signals.get(index)?.warning is some(warning) and warning.from > signal
   }
 }
 

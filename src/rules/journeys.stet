@@ -98,9 +98,9 @@ pub spec fn Drive.keeps_to_speeds(self, line: Line, train_length: Length, rates:
   }
 }
 
-// The same goes for each stop, at a speed of 0. The drive passes none, and stands at one that it
+// The same goes for each call, at a speed of 0. The drive passes none, and stands at one that it
 // ends at.
-pub spec fn Drive.makes_stops(self, driving: Driving) -> Bool {
+pub spec fn Drive.makes_calls(self, driving: Driving) -> Bool {
   @dwell >= 0 and every station in driving.stations.all {
     behind = @from - station.position.units
     ahead = station.position.units - @to
@@ -119,7 +119,7 @@ pub spec data Timed { drive: Drive, nanoseconds: Int }
 pub spec fn Timed.is_allowed(self, line: Line, train_length: Length, driving: Driving) -> Bool {
   @drive.from < @drive.to
     and @drive.keeps_to_speeds(line, train_length, driving.rates)
-    and @drive.makes_stops(driving)
+    and @drive.makes_calls(driving)
     and @drive.moves_within(driving.rates, @nanoseconds - @drive.dwell * 1_000_000)
 }
 

@@ -3,7 +3,7 @@ import ../driving { Driving }
 import ../headways { Margins }
 import ../line { Line }
 import ../train { Train }
-import ../warnings { Stop }
+import ../warnings { Warning }
 
 spec fn differ_only_in_overlaps(one: Line, other: Line) -> Bool {
   one.blocks.size == other.blocks.size and every index, block in one.blocks {
@@ -34,8 +34,10 @@ pub proof fn overlaps_never_change_a_warning(
       and after.is_warning_provisional == before.is_warning_provisional
   }
 
-  // The same stops are safe on both lines, and a warning is the best of those.
-  prove every stop: Stop { stop.is_safe(line, train) == stop.is_safe(other_line, train) }
+  // The same warnings are safe on both lines, and a signal has the best of those.
+  prove every warning: Warning {
+    warning.is_safe(line, train) == warning.is_safe(other_line, train)
+  }
 }
 
 // If the signals after the first all have the usual overlap, each signal waits for the furthest
@@ -57,7 +59,7 @@ pub proof fn usual_overlaps_change_no_run(
     tail = line.blocks[index].start + signal.run - train.length
     tail == line.blocks[signal.waits_for].end + margins.overlap
       and every block in signal.waits_for + 1..plan.signals.size {
-        plan.signals[block].warning is some(stop) and stop.from > index
+        plan.signals[block].warning is some(warning) and warning.from > index
       }
   }
 }

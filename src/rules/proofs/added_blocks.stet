@@ -1,5 +1,5 @@
-// Shows that a stop or a run comes out the same on a longer line, if the whole train is within the
-// shorter one throughout.
+// Shows that a warning or a run comes out the same on a longer line, if the whole train is within
+// the shorter one throughout.
 part of added_blocks
 
 // More blocks never bring a warning nearer, and move it back only if it started near the start.
@@ -13,30 +13,39 @@ proof fn same_warning(lines: Lines, short: Plan, long: Plan, index: Size) {
   require is_warning_for(before, lines.short, lines.train, index)
   require is_warning_for(after, lines.long, lines.train, lines.added + index)
 
-  claim if before is some(stop) and lines.short.blocks[stop.from].start >= lines.train.length {
-    after is some(same) and same.from == lines.added + stop.from
+  claim if before is some(warning)
+      and lines.short.blocks[warning.from].start >= lines.train.length {
+    after is some(same) and same.from == lines.added + warning.from
   }
 
-  claim if after is some(stop) and stop.from >= lines.added {
-    before is some(same) and lines.added + same.from >= stop.from
+  claim if after is some(warning) and warning.from >= lines.added {
+    before is some(same) and lines.added + same.from >= warning.from
   }
 
   added = lines.added
-  if before is some(stop) {
-    same_stop(lines, stop, Stop { ..stop, from: stop.from + added, to: stop.to + added })
+  if before is some(warning) {
+    equally_safe(lines, warning, Warning {
+      ..warning,
+      from: warning.from + added,
+      to: warning.to + added,
+    })
   }
 
-  if after is some(stop) and stop.from >= added {
-    same_stop(lines, Stop { ..stop, from: stop.from - added, to: stop.to - added }, stop)
+  if after is some(warning) and warning.from >= added {
+    equally_safe(
+      lines,
+      Warning { ..warning, from: warning.from - added, to: warning.to - added },
+      warning,
+    )
   }
 }
 
-spec fn is_warning_for(warning: Stop?, line: Line, train: Train, signal: Int) -> Bool {
-  warnings.is_nearest(warning, line, train, signal)
-    and if warning is some(stop) { stop.to <= signal and stop.is_safe(line, train) }
+spec fn is_warning_for(found: Warning?, line: Line, train: Train, signal: Int) -> Bool {
+  warnings.is_nearest(found, line, train, signal)
+    and if found is some(warning) { warning.to <= signal and warning.is_safe(line, train) }
 }
 
-proof fn same_stop(lines: Lines, short: Stop, long: Stop) {
+proof fn equally_safe(lines: Lines, short: Warning, long: Warning) {
   require lines.agree(), short.from < short.to < lines.short.blocks.size, long.entry == short.entry
   require long.from == lines.added + short.from, long.to == lines.added + short.to
 
@@ -90,15 +99,16 @@ spec fn is_leg(leg: Leg, line: Line, train: Train) -> Bool {
   leg.keeps_to_speeds(line, train.length) and leg.is_at_full_speed(line, train.length)
 }
 
-spec fn is_run(legs: [Leg], line: Line, train: Train, stops: [Station]) -> Bool {
+spec fn is_run(legs: [Leg], line: Line, train: Train, calls: [Station]) -> Bool {
   legs.size > 0 and every i, leg in legs {
     is_leg(leg, line, train)
       and legs[0].from <= leg.from
       and leg.to <= legs[legs.size - 1].to
-      and (every stop in stops { stop.position <= leg.from or stop.position >= leg.to })
+      and (every station in calls { station.position <= leg.from or station.position >= leg.to })
       and (i == 0
         or leg.from == legs[i - 1].to
-          and (leg.speed != legs[i - 1].speed or any stop in stops { stop.position == leg.from }))
+          and (leg.speed != legs[i - 1].speed
+            or any station in calls { station.position == leg.from }))
   }
 }
 
@@ -107,13 +117,13 @@ proof fn same_leg(
   lines: Lines,
   short: [Leg],
   long: [Leg],
-  short_stops: [Station],
-  long_stops: [Station],
+  short_calls: [Station],
+  long_calls: [Station],
   index: Int,
 ) {
-  require lines.agree(), lines.share_stops(short_stops, long_stops), 0 <= index < short.size
-  require is_run(short, lines.short, lines.train, short_stops)
-  require is_run(long, lines.long, lines.train, long_stops)
+  require lines.agree(), lines.share_calls(short_calls, long_calls), 0 <= index < short.size
+  require is_run(short, lines.short, lines.train, short_calls)
+  require is_run(long, lines.long, lines.train, long_calls)
   require lines.have_room(short[0].from.units, short[short.size - 1].to.units)
   require long[0].from.units == lines.shift() + short[0].from.units
   require long[long.size - 1].to.units == lines.shift() + short[short.size - 1].to.units
@@ -125,12 +135,12 @@ proof fn same_leg(
     and long[index].speed == short[index].speed
 
   if index > 0 {
-    same_leg(lines, short, long, short_stops, long_stops, index - 1)
+    same_leg(lines, short, long, short_calls, long_calls, index - 1)
   }
 
   same_speed(lines, short[index], long[index], short[index].from.units)
 
-  // If either leg ended first, the next one would have the same speed, with no stop between them.
+  // If either leg ended first, the next one would have the same speed, with no call between them.
   // It never does.
   (short_end, long_end) = (short[index].to.units, long[index].to.units - lines.shift())
   if short_end < long_end { same_speed(lines, short[index + 1], long[index], short_end) }

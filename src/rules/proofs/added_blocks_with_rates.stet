@@ -12,7 +12,7 @@ spec fn Courses.agree(self) -> Bool {
     and @short.train_length == @lines.train.length
     and @long.train_length == @lines.train.length
     and @short.driving.rates == @long.driving.rates
-    and @lines.share_stops(@short.driving.stations.all, @long.driving.stations.all)
+    and @lines.share_calls(@short.driving.stations.all, @long.driving.stations.all)
 }
 
 spec fn Courses.have_room(self, from: Int, to: Int) -> Bool {
@@ -29,7 +29,7 @@ proof fn room_is_within(lines: Lines, rates: Rates, from: Int, to: Int) {
 }
 
 // Whether two legs cover the same track at the same speed, and that's far enough from the short
-// line's ends to reach it from rest, and to stop from it.
+// line's ends to reach it from rest, and to slow from it to rest.
 spec fn Courses.are_alike(self, short: Leg, long: Leg) -> Bool {
   rates = @short.driving.rates
   own = short.speed.units * 1000 * short.speed.units * 1000
@@ -83,9 +83,9 @@ proof fn same_entry(courses: Courses, short: Leg, long: Leg, short_limit: Int, l
     }
   }
 
-  prove every stop in courses.long.driving.stations.all {
-    if stop.position <= long.from {
-      short_limit <= course.reached_from_rest(stop, rates, long.from.units)
+  prove every station in courses.long.driving.stations.all {
+    if station.position <= long.from {
+      short_limit <= course.reached_from_rest(station, rates, long.from.units)
     }
   }
 }
@@ -114,9 +114,9 @@ proof fn same_exit(courses: Courses, short: Leg, long: Leg, short_limit: Int, lo
     prove long_limit <= course.slowed_for(lines.long.blocks[lines.added + i], rates, long.to.units)
   }
 
-  prove every stop in courses.short.driving.stations.all {
-    if stop.position >= short.to {
-      long_limit <= course.slowed_to_rest(stop, rates, short.to.units)
+  prove every station in courses.short.driving.stations.all {
+    if station.position >= short.to {
+      long_limit <= course.slowed_to_rest(station, rates, short.to.units)
     }
   }
 
@@ -140,9 +140,9 @@ proof fn same_exit(courses: Courses, short: Leg, long: Leg, short_limit: Int, lo
     }
   }
 
-  prove every stop in courses.long.driving.stations.all {
-    if stop.position >= long.to {
-      short_limit <= course.slowed_to_rest(stop, rates, long.to.units)
+  prove every station in courses.long.driving.stations.all {
+    if station.position >= long.to {
+      short_limit <= course.slowed_to_rest(station, rates, long.to.units)
     }
   }
 }
@@ -191,18 +191,18 @@ proof fn same_nanoseconds(
   claim courses.long.nanoseconds(long_from, long_to) == courses.short.nanoseconds(from, to)
 
   (short, long) = (courses.short.legs(from, to), courses.long.legs(long_from, long_to))
-  (short_stops, long_stops) =
+  (short_calls, long_calls) =
     (courses.short.driving.stations.all, courses.long.driving.stations.all)
   prove every index in 0..short.size {
     index < long.size
       and courses.long.leg_nanoseconds(long[index]) == courses.short.leg_nanoseconds(short[index])
   } by {
-    same_leg(lines, short, long, short_stops, long_stops, index)
+    same_leg(lines, short, long, short_calls, long_calls, index)
     leg_has_room(courses, from.units, to.units, short[index], long[index])
     same_leg_time(courses, short[index], long[index])
   }
 
-  same_leg(lines, short, long, short_stops, long_stops, short.size - 1)
+  same_leg(lines, short, long, short_calls, long_calls, short.size - 1)
   prove long.size == short.size
 }
 
