@@ -32,6 +32,6 @@ pub fn find(line_text: Str, train_text: Str, stations_text: Str?, line: Line) ->
   if not train_text.ends_with("\n") { unended.push(:train) }
   if stations_text is some(text) and not text.ends_with("\n") { unended.push(:stations) }
 
-  short_block = line.blocks.first_where(block => block.end - block.start < shortest_likely_block)
+  short_block = line.blocks.first_where(block => block.length() < shortest_likely_block)
   Checks { unended, short_block }
 }

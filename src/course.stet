@@ -90,7 +90,7 @@ fn leaving_limits(line: Line, rates: Rates) -> List<SquaredSpeed> {
     invariant every index, limit in limits { is_leaving_limit(limit, line, rates, index) }
 
     own = squared(block.speed)
-    gained = squared_change(rates.acceleration, (block.end - block.start).units)
+    gained = squared_change(rates.acceleration, block.length().units)
     limits.push(if limits.last() is some(before) { lower(own, before, gained) } else { own })
   }
 
@@ -111,7 +111,7 @@ fn entering_limits(line: Line, rates: Rates) -> List<SquaredSpeed> {
     invariant every i in index..limits.size { is_entering_limit(limits[i], line, rates, i) }
 
     block = line.blocks[index]
-    shed = squared_change(rates.deceleration, (block.end - block.start).units)
+    shed = squared_change(rates.deceleration, block.length().units)
     limits[index] = lower(limits[index], limits[index + 1], shed)
   }
 

@@ -5,7 +5,7 @@ import ./braking { Table }
 import ./line { Block, Line }
 import ./stations { Station, Stations }
 import ./train { Train }
-import ./units { Distance, Dwell, Gradient, Kmh, Length, Metres, Seconds, Speed }
+import ./units { Distance, Dwell, Gradient, Kmh, Length, Metres, Seconds, Speed, number_text }
 
 // `line_number` is none if the mistake is that something is missing from the file.
 pub data Mistake { line_number: Size?, message: Text }
@@ -189,11 +189,10 @@ pub fn read_train(text: Str) -> Train {
 
 const stations_header = "station,signal,distance_m,dwell_s"
 
-fn Row.stopping_point(self, block: Block) -> Distance {
+fn Row.station_position(self, block: Block) -> Distance {
   distance = @number<Metres>(2, "a distance")
-  length = block.end - block.start
-  if distance <= 0 or distance > length {
-    metres = length.text().without_trailing_zeros()
+  if distance <= 0 or distance > block.length() {
+    metres = number_text(block.length())
     fail @mistake("the distance has to be above 0, and at most the block's length of {metres} m")
   }
 
@@ -216,7 +215,7 @@ pub fn read_stations(text: Str, line: Line) -> Stations {
     name = row.new_name("station", edit names)
     index = block_indexes.get(visible_name(row.cells[1]))
       else fail row.mistake("the line has no signal \"{row.cells[1]}\"")
-    position = row.stopping_point(line.blocks[index])
+    position = row.station_position(line.blocks[index])
     dwell = Dwell.of(row.number<Seconds>(3, "a dwell"))
       else fail row.mistake("a dwell has to be from 0 to 3600 seconds")
     stations.add(Station { name, position, dwell }) catch _ {

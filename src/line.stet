@@ -11,6 +11,8 @@ pub data Block {
   signal_overlap: Distance? = none,  // the signal's own, if any, which serves the block before
 }
 
+pub fn Block.length(self) -> Metres { @end - @start }
+
 pub type Line { pub readonly blocks: List<Block> }
   claim every block in @blocks { block.start < block.end }
   claim every i in 0..@blocks.size {

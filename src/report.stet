@@ -7,12 +7,12 @@ import ./driving { Driving, Rates }
 import ./headways { Plan }
 import ./line { Line }
 import ./stations { Station }
+import ./units { number_text }
 import ./warnings { OutsideTable }
 
-fn number<D: Decimal>(value: D) -> Text { value.text().without_trailing_zeros() }
-
 fn entry_text(entry: Entry) -> Text {
-  "{number(entry.distance)} m ({number(entry.speed)} km/h, {number(entry.gradient)}‰)"
+  conditions = "{number_text(entry.speed)} km/h, {number_text(entry.gradient)}‰"
+  "{number_text(entry.distance)} m ({conditions})"
 }
 
 fn caveat(is_provisional: Bool) -> Str {
@@ -50,7 +50,7 @@ fn signal_row(
     row.push(calls_text(given.stations.during(start, start + signal.run)))
   }
 
-  row.push("{number(signal.run)} m")
+  row.push("{number_text(signal.run)} m")
   if driving is not none { row.push("{signal.lost} s") }
   row.push("{signal.headway} s")
   if not notes.is_empty() { row.push(notes.join(", ")) }
@@ -84,7 +84,7 @@ fn checks_text(found: Checks) -> Text {
   }
 
   if found.short_block is some(block) {
-    lines.add("Check: block {block.signal} is only {number(block.end - block.start)} m long.\n")
+    lines.add("Check: block {block.signal} is only {number_text(block.length())} m long.\n")
   }
 
   if not lines.is_empty() { lines.add("\n") }
@@ -99,8 +99,8 @@ const provisional_note = """
 
 fn driving_note(rates: Rates?) -> Text {
   if rates is some(given) {
-    acceleration = number(given.acceleration)
-    deceleration = number(given.deceleration)
+    acceleration = number_text(given.acceleration)
+    deceleration = number_text(given.deceleration)
     """
       Headways hold only for trains that keep to the speeds and stops entered,
       accelerating at {acceleration} m/s² and slowing at {deceleration} m/s².
@@ -146,12 +146,12 @@ pub fn outside_table(problem: OutsideTable, braking_table: Table) -> Text {
 }
 
 fn outside<D: Decimal>(block: Str, what: Str, value: D, listed: [D], unit: Str) -> Text {
-  covered = "{number(listed[0])} to {number(listed[listed.size - 1])}{unit}"
-  "block {block}: the {what} of {number(value)}{unit} is outside the braking table ({covered})"
+  covered = "{number_text(listed[0])} to {number_text(listed[listed.size - 1])}{unit}"
+  "block {block}: the {what} of {number_text(value)}{unit} is outside the braking table ({covered})"
 }
 
 pub fn too_fast(problem: TooFast) -> Text {
-  speed = "the speed of {number(problem.block.speed)} km/h"
+  speed = "the speed of {number_text(problem.block.speed)} km/h"
   "block {problem.block.signal}: {speed} is above the {course.max_kmh} km/h that's allowed with rates"
 }
 

@@ -23,3 +23,6 @@ pub type Rate = MetresPerSecondSquared where 0.01 <= it <= 5
 
 // How long a train stands at a station. The limit is the owner's.
 pub type Dwell = Seconds where 0 <= it <= 3600
+
+// Writes a quantity exactly, with no more decimal places than it needs.
+pub fn number_text<D: Decimal>(value: D) -> Text { value.text().without_trailing_zeros() }
