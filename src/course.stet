@@ -4,7 +4,7 @@
 part proofs/course
 
 import ./driving { Driving, Rates }
-import ./rules/journeys { Journey, Timed, squared_speed_after }
+import ./rules/journeys { Journey, Timed, millimetres_per_hour, squared_speed, squared_speed_after }
 import ./line { Block, Line }
 import ./running { Leg }
 import ./stages { MovingSpeed, SquaredSpeed, Stage, squared_change }
@@ -20,8 +20,8 @@ pub type Course {
   leaving: List<SquaredSpeed>,   // what each block and those before it allow, as the tail leaves it
   entering: List<SquaredSpeed>,  // what each block and those after it allow, as the head enters it
 }
-  claim any block in @line.blocks { block.speed.units * 1000 == @top_speed }
-  claim every block in @line.blocks { block.speed.units * 1000 <= @top_speed }
+  claim any block in @line.blocks { millimetres_per_hour(block.speed) == @top_speed }
+  claim every block in @line.blocks { millimetres_per_hour(block.speed) <= @top_speed }
   claim @leaving.size == @line.blocks.size
     and every index, limit in @leaving { is_leaving_limit(limit, @line, @driving.rates, index) }
   claim @entering.size == @line.blocks.size
@@ -29,12 +29,20 @@ pub type Course {
 
 // The square of the speed that a train can reach, from the block's, by the time its tail is there.
 pub spec fn reached_from(block: Block, rates: Rates, tail: Int) -> Int {
-  squared_speed_after(block.speed.units * 1000, rates.acceleration.units, tail - block.end.units)
+  squared_speed_after(
+    millimetres_per_hour(block.speed),
+    rates.acceleration.units,
+    tail - block.end.units,
+  )
 }
 
 // The square of the speed from which a train whose head is there can slow in time for the block.
 pub spec fn slowed_for(block: Block, rates: Rates, head: Int) -> Int {
-  squared_speed_after(block.speed.units * 1000, rates.deceleration.units, block.start.units - head)
+  squared_speed_after(
+    millimetres_per_hour(block.speed),
+    rates.deceleration.units,
+    block.start.units - head,
+  )
 }
 
 pub spec fn reached_from_rest(station: Station, rates: Rates, head: Int) -> Int {
@@ -68,9 +76,14 @@ spec fn is_entering_limit(limit: Int, line: Line, rates: Rates, index: Int) -> B
 pub const max_kmh = 1000
 pub data TooFast { block: Block }
 
-fn fine(speed: Speed) -> MovingSpeed { speed.units * 1000 }
+const millimetres_per_metre = 1000
 
-fn squared(speed: Speed) -> SquaredSpeed { fine(speed) * fine(speed) }
+// Converts a speed to the stages' unit. Its own units, thousandths of a km/h, are metres an hour.
+fn to_millimetres_per_hour(speed: Speed) -> MovingSpeed { speed.units * millimetres_per_metre }
+
+fn squared(speed: Speed) -> SquaredSpeed {
+  to_millimetres_per_hour(speed) * to_millimetres_per_hour(speed)
+}
 
 // Returns the lower of a limit and what can be reached from another one.
 fn lower(limit: SquaredSpeed, other: SquaredSpeed, change: i128) -> SquaredSpeed {
@@ -137,7 +150,7 @@ pub fn Course.new(line: Line, train_length: Length, driving: Driving) -> Course 
     line,
     train_length,
     driving,
-    top_speed: fine(top_speed),
+    top_speed: to_millimetres_per_hour(top_speed),
     leaving: leaving_limits(line, driving.rates),
     entering: entering_limits(line, driving.rates),
   }
@@ -146,7 +159,7 @@ pub fn Course.new(line: Line, train_length: Length, driving: Driving) -> Course 
 // Whether `limit` is the lowest that the leg, the blocks behind it and the calls behind it allow.
 pub spec fn Course.is_entry_limit(self, leg: Leg, limit: Int) -> Bool {
   (rates, tail) = (@driving.rates, leg.from.units - @train_length.units)
-  own = leg.speed.units * 1000 * leg.speed.units * 1000
+  own = squared_speed(leg.speed)
   limit <= own
     and (every i in 0..@line.blocks.size - 1 {
       if @line.blocks[i].end.units <= tail { limit <= reached_from(@line.blocks[i], rates, tail) }
@@ -166,7 +179,7 @@ pub spec fn Course.is_entry_limit(self, leg: Leg, limit: Int) -> Bool {
 // Whether `limit` is the lowest that the leg, the blocks ahead of it and the calls ahead allow.
 pub spec fn Course.is_exit_limit(self, leg: Leg, limit: Int) -> Bool {
   (rates, head) = (@driving.rates, leg.to.units)
-  own = leg.speed.units * 1000 * leg.speed.units * 1000
+  own = squared_speed(leg.speed)
   limit <= own
     and (every block in @line.blocks {
       if block.start >= leg.to { limit <= slowed_for(block, rates, head) }
@@ -234,33 +247,36 @@ pub fn Course.stage(self, leg: Leg) -> Stage {
 
   claim never panics
   claim result.length == leg.to.units - leg.from.units and result.fits(@driving.rates)
-  claim result.peak <= leg.speed.units * 1000
+  claim result.peak <= millimetres_per_hour(leg.speed)
   claim result.entry * result.entry <= @entry_limit(leg)
   claim result.exit * result.exit <= @exit_limit(leg)
 
   limits = Stage {
     length: (leg.to - leg.from).units,
     entry: @entry_limit(leg).isqrt(),
-    peak: fine(leg.speed),
+    peak: to_millimetres_per_hour(leg.speed),
     exit: @exit_limit(leg).isqrt(),
   }
 
   stages.fastest(limits, @driving.rates)
 }
 
+// The slowest millimetre is covered from rest to rest at a crawl, and ends in the longest dwell.
+const longest_dwell_nanoseconds = 3600 * 1_000_000_000
+
+const most_nanoseconds_per_millimetre =
+  2 * stages.crawl_nanoseconds_per_millimetre + longest_dwell_nanoseconds
+
 // Returns the time from leaving the leg's start to leaving its end.
 pub fn Course.leg_nanoseconds(self, leg: Leg) -> i128 {
   proved require leg.speed <= max_kmh
 
   claim never panics
-  claim 0 <= result <= (leg.to.units - leg.from.units) * most_per_millimetre
+  claim 0 <= result <= (leg.to.units - leg.from.units) * most_nanoseconds_per_millimetre
 
   dwell = @driving.stations.dwell_at(leg.to)
   @stage(leg).nanoseconds(@driving.rates) + dwell.units * 1_000_000
 }
-
-// A millimetre takes the most nanoseconds from rest to rest at a crawl, with the longest dwell.
-const most_per_millimetre = 3_607_200_000_000
 
 // Whether the legs join up, are as fast as the blocks allow, and end just where they have to.
 pub spec fn Course.is_run(self, legs: [Leg]) -> Bool {
@@ -339,7 +355,7 @@ pub fn Course.nanoseconds(self, from: Distance, to: Position) -> i128 {
   require from < to
 
   claim never panics
-  claim 0 <= result <= (to.units - from.units) * most_per_millimetre
+  claim 0 <= result <= (to.units - from.units) * most_nanoseconds_per_millimetre
   claim result == @legs(from, to).sum(leg => @leg_nanoseconds(leg))
 
   // A train that goes as fast as the rules allow never takes longer.
@@ -357,7 +373,11 @@ pub fn Course.nanoseconds(self, from: Distance, to: Position) -> i128 {
   for index, leg in run {
     invariant 0
       <= total
-      <= if index == 0 { 0 } else { (run[index - 1].to.units - from.units) * most_per_millimetre }
+      <= if index == 0 {
+        0
+      } else {
+        (run[index - 1].to.units - from.units) * most_nanoseconds_per_millimetre
+      }
 
     total += @leg_nanoseconds(leg)
   }
@@ -369,7 +389,7 @@ pub fn Course.nanoseconds(self, from: Distance, to: Position) -> i128 {
 // tail as a run begins or ahead of the head as it ends.
 pub spec fn lacks_room(line: Line, train_length: Length, rates: Rates, from: Int, to: Int) -> Bool {
   line.blocks.last() is some(last) and any block in line.blocks {
-    needed = block.speed.units * 1000 * block.speed.units * 1000
+    needed = squared_speed(block.speed)
     squared_speed_after(0, rates.acceleration.units, from - train_length.units) < needed
       or squared_speed_after(0, rates.deceleration.units, last.end.units - to) < needed
   }

@@ -7,24 +7,31 @@ import ./units { Rate }
 
 // A speed in millimetres an hour, up to 1,000 km/h. At the gentlest rate, a train gains one of
 // these in 28 microseconds, so rounding to them costs far less than a hundredth of a second.
-pub type FineSpeed = Int where 0 <= it <= 1_000_000_000
+pub type MillimetresPerHour = Int where 0 <= it <= 1_000_000_000
 pub type SquaredSpeed = Int where 0 <= it <= 1_000_000_000_000_000_000
 
 // No block is slower than a metre an hour, and there's room to reach that within any millimetre.
 const crawl = 1000
-pub type MovingSpeed = FineSpeed where it >= crawl
+pub type MovingSpeed = MillimetresPerHour where it >= crawl
+
+// At a crawl, a millimetre takes 3.6 seconds. Only claims and proofs use this.
+pub const crawl_nanoseconds_per_millimetre = 3_600_000_000
 
 pub type Millimetres = Int where 0 <= it <= 3_000_000_000_000
 
-pub data Stage { length: Millimetres, entry: FineSpeed, peak: MovingSpeed, exit: FineSpeed }
-  where entry <= peak and exit <= peak
+pub data Stage {
+  length: Millimetres,
+  entry: MillimetresPerHour,
+  peak: MovingSpeed,
+  exit: MillimetresPerHour,
+} where entry <= peak and exit <= peak
 
 // The stage as a journey's rival, if it begins at `from`.
 pub spec fn Stage.drive(self, from: Int, dwell: Int) -> Drive {
   Drive { from, to: from + @length, entry: @entry, peak: @peak, exit: @exit, dwell }
 }
 
-// Returns how much the square of a FineSpeed changes over a distance, by v² = u² + 2as.
+// Returns how much the square of a speed changes over a distance, by v² = u² + 2as.
 pub fn squared_change(rate: Rate, distance: Millimetres) -> i128 {
   claim result == 2 * 3600 * 3600 * rate.units * distance
 
@@ -72,7 +79,9 @@ pub fn Stage.nanoseconds(self, rates: Rates) -> i128 {
   }
 
   // That's at most twice the time at a crawl.
-  claim if @fits(rates) { 0 <= result <= @length * 7_200_000_000 }
+  claim if @fits(rates) {
+    0 <= result <= @length * (2 * crawl_nanoseconds_per_millimetre)
+  }
 
   (acceleration, deceleration) = (rates.acceleration.units, rates.deceleration.units)
   at_peak = squared_change(rates.acceleration, @length) * deceleration
@@ -85,6 +94,6 @@ pub fn Stage.nanoseconds(self, rates: Rates) -> i128 {
     prove (@peak - @exit) * (@peak - @exit) <= @peak * @peak - @exit * @exit
   }
 
-  prove 2 * at_peak * 1_000_000_000 <= @length * 7_200_000_000 * per_second
+  prove 2 * at_peak * 1_000_000_000 <= @length * (2 * crawl_nanoseconds_per_millimetre) * per_second
   ((at_peak + accelerating + slowing) * 1_000_000_000).div_round(per_second, :ceiling) else never
 }

@@ -53,6 +53,13 @@ pub proof fn a_train_at_the_line_speed_keeps_up(line: Line, train_length: Length
 // the exit speed, and stand for `dwell` milliseconds. Speeds are in millimetres an hour.
 pub spec data Drive { from: Int, to: Int, entry: Int, peak: Int, exit: Int, dwell: Int }
 
+// A speed's units are thousandths of a km/h, which are metres an hour.
+pub spec fn millimetres_per_hour(speed: Speed) -> Int { speed.units * 1000 }
+
+pub spec fn squared_speed(speed: Speed) -> Int {
+  millimetres_per_hour(speed) * millimetres_per_hour(speed)
+}
+
 // v² = u² + 2as, for speeds in millimetres an hour and a rate in millimetres a second squared.
 pub spec fn squared_speed_after(speed: Int, rate: Int, distance: Int) -> Int {
   speed * speed + 2 * 3600 * 3600 * rate * distance
@@ -85,7 +92,7 @@ pub spec fn Drive.moves_within(self, rates: Rates, nanoseconds: Int) -> Bool {
 // time for each block ahead, and is no faster than any block that it's in meanwhile.
 pub spec fn Drive.keeps_to_speeds(self, line: Line, train_length: Length, rates: Rates) -> Bool {
   every index, block in line.blocks {
-    speed = block.speed.units * 1000
+    speed = millimetres_per_hour(block.speed)
     behind = @from - train_length.units - block.end.units
     ahead = block.start.units - @to
     if ahead >= 0 {

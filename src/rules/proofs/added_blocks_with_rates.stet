@@ -32,7 +32,7 @@ proof fn room_is_within(lines: Lines, rates: Rates, from: Int, to: Int) {
 // line's ends to reach it from rest, and to slow from it to rest.
 spec fn Courses.are_alike(self, short: Leg, long: Leg) -> Bool {
   rates = @short.driving.rates
-  own = short.speed.units * 1000 * short.speed.units * 1000
+  own = journeys.squared_speed(short.speed)
   @agree()
     and long.from.units == @lines.shift() + short.from.units
     and long.to.units == @lines.shift() + short.to.units
@@ -132,7 +132,7 @@ proof fn same_exit(courses: Courses, short: Leg, long: Leg, short_limit: Int, lo
     } else {
       room = lines.short.blocks[last].end.units - short.to.units
       more_room(
-        block.speed.units * 1000,
+        journeys.millimetres_per_hour(block.speed),
         rates.deceleration.units,
         room,
         block.start.units - long.to.units,
