@@ -10,8 +10,14 @@ import ./units { Distance, Dwell, Gradient, Kmh, Length, Metres, Seconds, Speed,
 // `line_number` is none if the mistake is that something is missing from the file.
 pub data Mistake { line_number: Size?, message: Text }
 
-// `width` is how many cells the row has in the file, counting the empty ones at its end.
-type Row { line_number: Size, cells: List<Text>, width: Size } where cells.size > 0
+// A row's padding is the empty cells at its end. `cells` leaves those out.
+type Row { line_number: Size, cells: List<Text>, width_with_padding: Size } where cells.size > 0
+
+fn Row.width_without_padding(self) -> Size { @cells.size }
+
+fn Row.is_filled(self, column: Size) -> Bool {
+  @cells.get(column) is some(cell) and not cell.is_blank()
+}
 
 fn Row.mistake(self, take message: Text) -> Mistake {
   Mistake { line_number: @line_number, message }
@@ -29,7 +35,7 @@ fn read_rows(text: Str) -> List<Row> {
 
     last = reader.row.find_last_where(cell => not cell.is_blank()) else continue
     cells = reader.row[..last + 1].map(cell => Text(unicode.trim(cell)))
-    rows.push(Row { line_number: reader.line, cells, width: reader.row.size })
+    rows.push(Row { line_number: reader.line, cells, width_with_padding: reader.row.size })
   }
 }
 
@@ -74,13 +80,54 @@ fn check_header(rows: [Row], expected: Str) {
   }
 }
 
-const line_header = "signal,length_m,gradient_permille,speed_kmh"
+const block_header = "signal,length_m,gradient_permille,speed_kmh"
 
-// Returns none if the cell is empty. As the last in its row, it's then left out of `cells`.
+// Every block fills in those columns. The overlaps' column, if there is one, comes next.
+const block_columns = 4
+const overlap_column = block_columns
+
+// `needs` is how a message puts the cells that a block may fill in.
+table Layout    | header: Text               | needs: Str {
+  plain         | block_header               | "4 cells"
+  with_overlaps | "{block_header},overlap_m" | "just its first 4 or 5 cells filled in"
+}
+
+fn read_layout(rows: [Row]) -> Layout {
+  has_more = rows.first() is some(heading) and heading.width_without_padding() > block_columns
+  layout: Layout = if has_more { :with_overlaps } else { :plain }
+  check_header(rows, layout.header)
+  layout
+}
+
+fn Row.check_block_shape(self, layout: Layout, heading: Row) {
+  // A decimal comma adds a cell, which would otherwise pass for an overlap.
+  if layout is :with_overlaps and @width_with_padding != heading.width_with_padding {
+    needed = "{heading.width_with_padding} cells, as the heading has"
+    hint = "an empty overlap still needs its comma"
+    fail @mistake("a block needs {needed}, but this row has {@width_with_padding} ({hint})")
+  }
+
+  if not block_columns <= @width_without_padding() <= heading.width_without_padding() {
+    fail @mistake("a block needs {layout.needs}: {layout.header}")
+  }
+}
+
 fn Row.overlap(self) -> Distance? {
-  if @cells.size < 5 { return none }
-  Distance.of(@number<Metres>(4, "an overlap"))
+  if not @is_filled(overlap_column) { return none }
+  Distance.of(@number<Metres>(overlap_column, "an overlap"))
     else fail @mistake("an overlap has to be from 0 to a billion metres")
+}
+
+fn Row.add_block(self, edit line: Line, edit names: Set<Text>) {
+  signal = @new_name("signal", edit names)
+  length = @length(1)
+  gradient = @number<Gradient>(2, "a gradient")
+  speed = Speed.of(@number<Kmh>(3, "a speed"))
+    else fail @mistake("a block's speed has to be above 0, and at most a billion km/h")
+  overlap = @overlap()
+  line.add(signal, length, gradient, speed, overlap) catch _ {
+    fail @mistake("the line is longer than a billion metres")
+  }
 }
 
 pub fn read_line(text: Str) -> Line {
@@ -89,37 +136,18 @@ pub fn read_line(text: Str) -> Line {
     read_rows(text) returns file_rows
       and result.blocks.size == file_rows.size - 1
       and if file_rows[0].cells.size > 4 {
-        every row in file_rows { row.width == file_rows[0].width }
+        every row in file_rows { row.width_with_padding == file_rows[0].width_with_padding }
       }
   }
 
   rows = read_rows(text)
-  has_overlaps = rows.first() is some(first) and first.cells.size > 4
-  header = if has_overlaps { "{line_header},overlap_m" } else { line_header }
-  check_header(rows, header)
+  layout = read_layout(rows)
+  heading = rows[0]
 
   var line = Line.new(), names = Set<Text>()
   for row in rows[1..] {
-    // A decimal comma adds a cell, which would otherwise pass for an overlap.
-    if has_overlaps and row.width != rows[0].width {
-      counts = "{rows[0].width} cells, as the heading has, but this row has {row.width}"
-      fail row.mistake("a block needs {counts} (an empty overlap still needs its comma)")
-    }
-
-    if not 4 <= row.cells.size <= rows[0].cells.size {
-      needed = if has_overlaps { "just its first 4 or 5 cells filled in" } else { "4 cells" }
-      fail row.mistake("a block needs {needed}: {header}")
-    }
-
-    signal = row.new_name("signal", edit names)
-    length = row.length(1)
-    gradient = row.number<Gradient>(2, "a gradient")
-    speed = Speed.of(row.number<Kmh>(3, "a speed"))
-      else fail row.mistake("a block's speed has to be above 0, and at most a billion km/h")
-    overlap = row.overlap()
-    line.add(signal, length, gradient, speed, overlap) catch _ {
-      fail row.mistake("the line is longer than a billion metres")
-    }
+    row.check_block_shape(layout, heading)
+    row.add_block(edit line, edit names)
   }
 
   if line.blocks.is_empty() {
