@@ -164,14 +164,14 @@ pub spec fn Course.is_entry_limit(self, leg: Leg, limit: Int) -> Bool {
     and (every i in 0..@line.blocks.size - 1 {
       if @line.blocks[i].end.units <= tail { limit <= reached_from(@line.blocks[i], rates, tail) }
     })
-    and (every station in @driving.stations.all {
+    and (every station in @driving.all_calls() {
       if station.position <= leg.from { limit <= reached_from_rest(station, rates, leg.from.units) }
     })
     and (limit == own
       or (any i in 0..@line.blocks.size - 1 {
         @line.blocks[i].end.units <= tail and limit == reached_from(@line.blocks[i], rates, tail)
       })
-      or (any station in @driving.stations.all {
+      or (any station in @driving.all_calls() {
         station.position <= leg.from and limit == reached_from_rest(station, rates, leg.from.units)
       }))
 }
@@ -184,14 +184,14 @@ pub spec fn Course.is_exit_limit(self, leg: Leg, limit: Int) -> Bool {
     and (every block in @line.blocks {
       if block.start >= leg.to { limit <= slowed_for(block, rates, head) }
     })
-    and (every station in @driving.stations.all {
+    and (every station in @driving.all_calls() {
       if station.position >= leg.to { limit <= slowed_to_rest(station, rates, head) }
     })
     and (limit == own
       or (any block in @line.blocks {
         block.start >= leg.to and limit == slowed_for(block, rates, head)
       })
-      or (any station in @driving.stations.all {
+      or (any station in @driving.all_calls() {
         station.position >= leg.to and limit == slowed_to_rest(station, rates, head)
       }))
 }
@@ -212,7 +212,7 @@ pub fn Course.entry_limit(self, leg: Leg) -> SquaredSpeed {
     limit = lower(limit, @leaving[tail_block - 1], squared_change(rate, distance))
   }
 
-  if stations.last_by(leg.from) is some(last) {
+  if stations?.last_by(leg.from) is some(last) {
     limit = lower(limit, 0, squared_change(rate, (leg.from - last.position).units))
   }
 
@@ -234,7 +234,7 @@ pub fn Course.exit_limit(self, leg: Leg) -> SquaredSpeed {
     limit = lower(limit, @entering[next_block], squared_change(rate, distance))
   }
 
-  if stations.first_from(leg.to) is some(next) {
+  if stations?.first_from(leg.to) is some(next) {
     limit = lower(limit, 0, squared_change(rate, (next.position - leg.to).units))
   }
 
@@ -274,13 +274,13 @@ pub fn Course.leg_nanoseconds(self, leg: Leg) -> i128 {
   claim never panics
   claim 0 <= result <= (leg.to.units - leg.from.units) * most_nanoseconds_per_millimetre
 
-  dwell = @driving.stations.dwell_at(leg.to)
+  dwell = @driving.dwell_at(leg.to)
   @stage(leg).nanoseconds(@driving.rates) + dwell.units * 1_000_000
 }
 
 // Whether the legs join up, are as fast as the blocks allow, and end just where they have to.
 pub spec fn Course.is_run(self, legs: [Leg]) -> Bool {
-  calls = @driving.stations.all
+  calls = @driving.all_calls()
   every i, leg in legs {
     leg.keeps_to_speeds(@line, @train_length)
       and leg.is_at_full_speed(@line, @train_length)
@@ -296,13 +296,13 @@ pub spec fn Course.is_run(self, legs: [Leg]) -> Bool {
 // Adds the legs as far as the next call, or the run's end.
 fn Course.add_legs(self, edit run: List<Leg>, from: Distance, to: Position) {
   proved require from < to, run.size <= from.units, @is_run(run)
-  proved require every station in @driving.stations.all {
+  proved require every station in @driving.all_calls() {
     station.position <= from or station.position >= to
   }
 
   proved require run.is_empty()
     or run[run.size - 1].to == from
-      and any station in @driving.stations.all { station.position == from }
+      and any station in @driving.all_calls() { station.position == from }
 
   claim never panics
   claim run.size > 0 and run[run.size - 1].to == to
@@ -331,7 +331,7 @@ pub fn Course.legs(self, from: Distance, to: Position) -> List<Leg> {
   claim @is_run(result)
 
   var run = List<Leg>(), start = from
-  calls = @driving.stations.during(from, to)
+  calls = @driving.calls_during(from, to)
   for index, station in calls {
     invariant start == if index == 0 { from } else { calls[index - 1].position }
     invariant if index == 0 {

@@ -38,17 +38,20 @@ Options is cli.Cli {
   stations as "--stations FILE"
 }
 
-fn Options.rates(self) -> Rates? {
-  Rates { acceleration: try @acceleration, deceleration: try @deceleration }
+fn Options.driving(self, take stations: Stations?) -> Driving? {
+  rates = Rates { acceleration: try @acceleration, deceleration: try @deceleration }
+  Driving { rates, stations }
 }
 
 // The ways that a run can fail. Each one holds the message for the user.
 type Failure = refused(Text) | read_failed(Text) | write_failed(Text)
 
-// Returns what the file describes, and its text.
-fn read_file<T: Owned>(file: cli.File, parse: fn(Str) -> T fails input.Mistake) -> (T, Text) {
+// A file's text, and what that describes.
+data Parsed<T> { text: Text, value: T }
+
+fn read_file<T: Owned>(file: cli.File, parse: fn(Str) -> T fails input.Mistake) -> Parsed<T> {
   text = io.read_text(file.path()) catch e { fail Failure.read_failed(e.unquoted()) }
-  parsed = parse(text) catch mistake {
+  value = parse(text) catch mistake {
     place = if mistake.line_number is some(number) {
       "{file.text()}:{number}"
     } else {
@@ -58,13 +61,13 @@ fn read_file<T: Owned>(file: cli.File, parse: fn(Str) -> T fails input.Mistake) 
     fail Failure.refused("{place}: {mistake.message}")
   }
 
-  (parsed, text)
+  Parsed { text, value }
 }
 
 fn run(options: Options) {
   // The report is of a plan for the line, the train and the stations that were read, and the given
   // margins and rates.
-  claim before report.text(line, plan, driving, lists_calls, _) {
+  claim before report.text(line, plan, driving, _) {
     any headways.plan(planned_line, train, margins, planned_driving) returned planned {
       planned_line == line
         and planned == plan
@@ -75,20 +78,17 @@ fn run(options: Options) {
         and planned_driving == driving
         and driving?.rates.acceleration == options.acceleration
         and driving?.rates.deceleration == options.deceleration
-        and lists_calls == (options.stations is not none)
-        and if driving is some(given) {
-          if lists_calls {
-            input.read_stations(line: line) returned given.stations
-          } else {
-            given.stations.all.is_empty()
-          }
+        and if driving?.stations is some(given) {
+          options.stations is not none and input.read_stations(line: line) returned given
+        } else {
+          options.stations is none
         }
     }
   }
 
   // Its checks are of that line, and of the only texts that were read.
   claim input.read_train.calls.size <= 1 and input.read_stations.calls.size <= 1
-  claim before report.text(line, _, _, _, found) {
+  claim before report.text(line, _, _, found) {
     any checks.find(line_text, train_text, stations_text, checked_line) returned checked {
       checked == found
         and checked_line == line
@@ -111,26 +111,26 @@ fn run(options: Options) {
   claim never uses Stdout except [io.with_stdout]
   claim never uses Console except [io.with_stdout]
 
-  (line, line_text) = read_file(options.line, input.read_line)
-  (train, train_text) = read_file(options.train, input.read_train)
-  var stations = Stations.new(), stations_text: Text? = none
-  if options.stations is some(file) {
-    (stations, stations_text) = read_file(file, text => input.read_stations(text, line))
+  line = read_file(options.line, input.read_line)
+  train = read_file(options.train, input.read_train)
+  stations: Parsed<Stations>? = if options.stations is some(file) {
+    read_file(file, text => input.read_stations(text, line.value))
+  } else {
+    none
   }
 
+  found = checks.find(line.text, train.text, stations?.text, line.value)
   margins = Margins { sighting: options.sighting, overlap: options.overlap }
-  driving = options.rates().map(rates => Driving { rates, stations })
-  plan = headways.plan(line, train, margins, driving) catch e {
+  driving = options.driving(stations?.value)
+  plan = headways.plan(line.value, train.value, margins, driving) catch e {
     fail Failure.refused(match e {
-      warnings.OutsideTable(problem) => report.outside_table(problem, train.braking)
+      warnings.OutsideTable(problem) => report.outside_table(problem, train.value.braking)
       headways.TooShort(_) => report.too_short
       course.TooFast(problem) => report.too_fast(problem)
     })
   }
 
-  lists_calls = options.stations is not none
-  found = checks.find(line_text, train_text, stations_text, line)
-  io.with_stdout(print => print(report.text(line, plan, driving, lists_calls, found))) catch e {
+  io.with_stdout(print => print(report.text(line.value, plan, driving, found))) catch e {
     fail Failure.write_failed("the output is incomplete: {e.text()}")
   }
 }

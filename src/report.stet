@@ -23,13 +23,7 @@ fn calls_text(calls: [Station]) -> Text {
   if calls.is_empty() { "-" } else { calls.map(station => station.name).join(", ") }
 }
 
-fn signal_row(
-  line: Line,
-  plan: Plan,
-  driving: Driving?,
-  lists_calls: Bool,
-  index: Size,
-) -> List<Text> {
+fn signal_row(line: Line, plan: Plan, driving: Driving?, index: Size) -> List<Text> {
   signal = plan.signals[index]
   var row: List<Text> = [line.blocks[index].signal]
   if signal.warning is some(warning) {
@@ -45,9 +39,9 @@ fn signal_row(
   if signal.is_headway_provisional { notes.push("provisional") }
 
   row.push(line.blocks[signal.waits_for].signal)
-  if lists_calls and driving is some(given) {
+  if driving?.stations is some(given) {
     start = line.blocks[index].start
-    row.push(calls_text(given.stations.during(start, start + signal.run)))
+    row.push(calls_text(given.during(start, start + signal.run)))
   }
 
   row.push("{number_text(signal.run)} m")
@@ -114,9 +108,9 @@ fn driving_note(rates: Rates?) -> Text {
   }
 }
 
-pub fn text(line: Line, plan: Plan, driving: Driving?, lists_calls: Bool, found: Checks) -> Text {
+pub fn text(line: Line, plan: Plan, driving: Driving?, found: Checks) -> Text {
   var names: List<Text> = ["Signal", "Warning from", "Stops by", "Stopping distance", "Waits for"]
-  if lists_calls and driving is not none { names.push("Calls at") }
+  if driving?.stations is not none { names.push("Calls at") }
   figures: List<Text> = if driving is none {
     ["Run", "Headway"]
   } else {
@@ -124,9 +118,7 @@ pub fn text(line: Line, plan: Plan, driving: Driving?, lists_calls: Bool, found:
   }
 
   var rows: List<List<Text>> = [names + figures]
-  for index in 0..plan.signals.size {
-    rows.push(signal_row(line, plan, driving, lists_calls, index))
-  }
+  for index in 0..plan.signals.size { rows.push(signal_row(line, plan, driving, index)) }
 
   alignment = names.map(_ => unicode.Align.left) + figures.map(_ => unicode.Align.right)
   signals = unicode.format_table(rows, alignment)

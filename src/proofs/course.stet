@@ -5,7 +5,7 @@ part of course
 proof fn leg_takes_long_enough(course: Course, journey: Journey, leg: Leg) {
   require journey.is_never_beaten(course.line, course.train_length, course.driving)
   require leg.keeps_to_speeds(course.line, course.train_length), leg.speed <= max_kmh
-  require every station in course.driving.stations.all {
+  require every station in course.driving.all_calls() {
     station.position <= leg.from or station.position >= leg.to
   }
 
@@ -14,7 +14,7 @@ proof fn leg_takes_long_enough(course: Course, journey: Journey, leg: Leg) {
   claim journey.runs_within_nanoseconds(leg.from.units, leg.to.units, course.leg_nanoseconds(leg))
 
   stage = course.stage(leg)
-  drive = stage.drive(leg.from.units, course.driving.stations.dwell_at(leg.to).units)
+  drive = stage.drive(leg.from.units, course.driving.dwell_at(leg.to).units)
   prove course.is_entry_limit(leg, course.entry_limit(leg))
   prove course.is_exit_limit(leg, course.exit_limit(leg))
   prove drive.keeps_to_speeds(course.line, course.train_length, course.driving.rates)

@@ -50,7 +50,7 @@ spec fn Lines.is_same_call(self, short: Station, long: Station) -> Bool {
 
 spec fn Lines.are_driven_alike(self, short: Driving?, long: Driving?) -> Bool {
   if short is some(one) and long is some(other) {
-    one.rates == other.rates and @share_calls(one.stations.all, other.stations.all)
+    one.rates == other.rates and @share_calls(one.all_calls(), other.all_calls())
   } else {
     short is none and long is none
   }

@@ -108,7 +108,7 @@ pub spec fn Drive.keeps_to_speeds(self, line: Line, train_length: Length, rates:
 // The same goes for each call, at a speed of 0. The drive passes none, and stands at one that it
 // ends at.
 pub spec fn Drive.makes_calls(self, driving: Driving) -> Bool {
-  @dwell >= 0 and every station in driving.stations.all {
+  @dwell >= 0 and every station in driving.all_calls() {
     behind = @from - station.position.units
     ahead = station.position.units - @to
     if behind >= 0 {

@@ -12,7 +12,7 @@ spec fn Courses.agree(self) -> Bool {
     and @short.train_length == @lines.train.length
     and @long.train_length == @lines.train.length
     and @short.driving.rates == @long.driving.rates
-    and @lines.share_calls(@short.driving.stations.all, @long.driving.stations.all)
+    and @lines.share_calls(@short.driving.all_calls(), @long.driving.all_calls())
 }
 
 spec fn Courses.have_room(self, from: Int, to: Int) -> Bool {
@@ -83,7 +83,7 @@ proof fn same_entry(courses: Courses, short: Leg, long: Leg, short_limit: Int, l
     }
   }
 
-  prove every station in courses.long.driving.stations.all {
+  prove every station in courses.long.driving.all_calls() {
     if station.position <= long.from {
       short_limit <= course.reached_from_rest(station, rates, long.from.units)
     }
@@ -114,7 +114,7 @@ proof fn same_exit(courses: Courses, short: Leg, long: Leg, short_limit: Int, lo
     prove long_limit <= course.slowed_for(lines.long.blocks[lines.added + i], rates, long.to.units)
   }
 
-  prove every station in courses.short.driving.stations.all {
+  prove every station in courses.short.driving.all_calls() {
     if station.position >= short.to {
       long_limit <= course.slowed_to_rest(station, rates, short.to.units)
     }
@@ -140,7 +140,7 @@ proof fn same_exit(courses: Courses, short: Leg, long: Leg, short_limit: Int, lo
     }
   }
 
-  prove every station in courses.long.driving.stations.all {
+  prove every station in courses.long.driving.all_calls() {
     if station.position >= long.to {
       short_limit <= course.slowed_to_rest(station, rates, long.to.units)
     }
@@ -154,8 +154,7 @@ proof fn same_leg_time(courses: Courses, short: Leg, long: Leg) {
 
   same_entry(courses, short, long, courses.short.entry_limit(short), courses.long.entry_limit(long))
   same_exit(courses, short, long, courses.short.exit_limit(short), courses.long.exit_limit(long))
-  prove courses.long.driving.stations.dwell_at(long.to)
-    == courses.short.driving.stations.dwell_at(short.to)
+  prove courses.long.driving.dwell_at(long.to) == courses.short.driving.dwell_at(short.to)
 }
 
 // A leg has room if its run has, since its speed is that of one of the line's blocks.
@@ -191,8 +190,7 @@ proof fn same_nanoseconds(
   claim courses.long.nanoseconds(long_from, long_to) == courses.short.nanoseconds(from, to)
 
   (short, long) = (courses.short.legs(from, to), courses.long.legs(long_from, long_to))
-  (short_calls, long_calls) =
-    (courses.short.driving.stations.all, courses.long.driving.stations.all)
+  (short_calls, long_calls) = (courses.short.driving.all_calls(), courses.long.driving.all_calls())
   prove every index in 0..short.size {
     index < long.size
       and courses.long.leg_nanoseconds(long[index]) == courses.short.leg_nanoseconds(short[index])
