@@ -4,7 +4,7 @@ import ./braking { Entry, Table }
 import ./checks { Checks, File }
 import ./course { TooFast }
 import ./driving { Driving, Rates }
-import ./headways { Plan }
+import ./headways { Plan, Signal }
 import ./line { Line }
 import ./stations { Station }
 import ./units { number_text }
@@ -23,32 +23,72 @@ fn calls_text(calls: [Station]) -> Text {
   if calls.is_empty() { "-" } else { calls.map(station => station.name).join(", ") }
 }
 
-fn signal_row(line: Line, plan: Plan, driving: Driving?, index: Size) -> List<Text> {
+fn warning_start_text(line: Line, signal: Signal) -> Text {
+  warning = signal.warning else return "before the line"
+  "{line.blocks[warning.from].signal}{caveat(signal.is_warning_provisional)}"
+}
+
+table marks_text(is_longest: Bool, is_provisional: Bool) -> Str {
+  true  | true  => "longest, provisional"
+  true  | false => "longest"
+  false | true  => "provisional"
+  false | false => ""
+}
+
+// The columns that a report can have, from left to right.
+table Column        | heading: Str        | alignment: unicode.Align {
+  signal            | "Signal"            | :left
+  warning_from      | "Warning from"      | :left
+  stops_by          | "Stops by"          | :left
+  stopping_distance | "Stopping distance" | :left
+  waits_for         | "Waits for"         | :left
+  calls_at          | "Calls at"          | :left
+  run               | "Run"               | :right
+  lost              | "Lost"              | :right
+  headway           | "Headway"           | :right
+  marks             | ""                  | :left
+}
+
+fn Column.is_shown(self, driving: Driving?) -> Bool {
+  match self {
+    :calls_at => driving?.stations is not none
+    :lost => driving is not none
+    else => true
+  }
+}
+
+fn Column.cell(self, line: Line, plan: Plan, driving: Driving?, index: Size) -> Text {
+  block = line.blocks[index]
   signal = plan.signals[index]
-  var row: List<Text> = [line.blocks[index].signal]
-  if signal.warning is some(warning) {
-    row.push("{line.blocks[warning.from].signal}{caveat(signal.is_warning_provisional)}")
-    row.push(line.blocks[warning.to].signal)
-    row.push(entry_text(warning.entry))
-  } else {
-    row.extend(["before the line", "-", "-"])
+  match self {
+    :signal => block.signal
+    :warning_from => warning_start_text(line, signal)
+    :stops_by => if signal.warning is some(warning) { line.blocks[warning.to].signal } else { "-" }
+    :stopping_distance => if signal.warning is some(warning) {
+      entry_text(warning.entry)
+    } else {
+      "-"
+    }
+    :waits_for => line.blocks[signal.waits_for].signal
+    :calls_at => calls_text(driving?.calls_during(block.start, block.start + signal.run) else [])
+    :run => "{number_text(signal.run)} m"
+    :lost => "{signal.lost} s"
+    :headway => "{signal.headway} s"
+    :marks => {
+      is_longest = signal.headway == plan.signals[plan.limiting].headway
+      marks_text(is_longest, signal.is_headway_provisional)
+    }
+  }
+}
+
+fn signal_table(line: Line, plan: Plan, driving: Driving?) -> Text {
+  columns = Column.all.filter(column => column.is_shown(driving))
+  var rows: List<List<Text>> = [columns.map(column => Text(column.heading))]
+  for index in 0..plan.signals.size {
+    rows.push(columns.map(column => column.cell(line, plan, driving, index)))
   }
 
-  var notes = List<Text>()
-  if signal.headway == plan.signals[plan.limiting].headway { notes.push("longest") }
-  if signal.is_headway_provisional { notes.push("provisional") }
-
-  row.push(line.blocks[signal.waits_for].signal)
-  if driving?.stations is some(given) {
-    start = line.blocks[index].start
-    row.push(calls_text(given.during(start, start + signal.run)))
-  }
-
-  row.push("{number_text(signal.run)} m")
-  if driving is not none { row.push("{signal.lost} s") }
-  row.push("{signal.headway} s")
-  if not notes.is_empty() { row.push(notes.join(", ")) }
-  row
+  unicode.format_table(rows, columns.map(column => column.alignment))
 }
 
 fn summary(line: Line, plan: Plan) -> Text {
@@ -109,19 +149,7 @@ fn driving_note(rates: Rates?) -> Text {
 }
 
 pub fn text(line: Line, plan: Plan, driving: Driving?, found: Checks) -> Text {
-  var names: List<Text> = ["Signal", "Warning from", "Stops by", "Stopping distance", "Waits for"]
-  if driving?.stations is not none { names.push("Calls at") }
-  figures: List<Text> = if driving is none {
-    ["Run", "Headway"]
-  } else {
-    ["Run", "Lost", "Headway"]
-  }
-
-  var rows: List<List<Text>> = [names + figures]
-  for index in 0..plan.signals.size { rows.push(signal_row(line, plan, driving, index)) }
-
-  alignment = names.map(_ => unicode.Align.left) + figures.map(_ => unicode.Align.right)
-  signals = unicode.format_table(rows, alignment)
+  signals = signal_table(line, plan, driving)
   notes = "{provisional_note}\n\n{driving_note(driving?.rates)}"
   "{signals}\n{summary(line, plan)}\n\n{checks_text(found)}{notes}\n"
 }
