@@ -17,7 +17,7 @@ pub data Signal {
   is_warning_provisional: Bool,  // whether that starts at a signal near the start
   waits_for: Size,               // the block that's freed last, of those that hold this signal
   run: Metres,                   // how far the leading train runs from here until that one is free
-  headway: Int,                  // in seconds
+  headway: Int,                  // in seconds, including those that are lost
   lost: Int,                     // how many of those are spent slowing, standing or accelerating
   is_headway_provisional: Bool,  // whether track beyond the line's ends could change that
 }
@@ -126,9 +126,10 @@ pub spec fn is_enough(
   }
 }
 
-// Both trains run alike, so the second sights `signal` a headway after the first one did. By then
-// the first has to have run from the signal until `block` is free.
-fn headway(line: Line, train: Train, margins: Margins, signal: Size, block: Size) -> Int {
+// Returns the headway without rates, which takes each change of speed as instant. Both trains run
+// alike, so the second sights `signal` a headway after the first one did. By then the first has to
+// have run from the signal until `block` is free.
+fn instant_headway(line: Line, train: Train, margins: Margins, signal: Size, block: Size) -> Int {
   proved require signal <= block < line.blocks.size
 
   spec start = line.blocks[signal].start
@@ -176,6 +177,26 @@ fn lost_time(course: Course, margins: Margins, from: Distance, to: Position, ins
   nanoseconds = margins.sighting.units * 1_000_000 + course.nanoseconds(from, to)
   seconds = Int(nanoseconds.div_round(1_000_000_000, :ceiling) else never)
   max(seconds, instant) - instant
+}
+
+// Whether track beyond either end of the line could change the time of the run from `signal` to
+// `end`. `route` is none without rates.
+fn is_headway_provisional(
+  line: Line,
+  train: Train,
+  route: Course?,
+  signal: Size,
+  end: Position,
+) -> Bool {
+  if route is some(driven) {
+    driven.is_near_an_end(line.blocks[signal].start, end)
+  } else {
+    is_near_start(line, train, signal) or end > line.length()
+  }
+}
+
+fn is_warning_provisional(line: Line, train: Train, warning: Warning?) -> Bool {
+  warning is some(given) and is_near_start(line, train, given.from)
 }
 
 pub fn plan(line: Line, train: Train, margins: Margins, driving: Driving? = none) -> Plan {
@@ -273,7 +294,7 @@ pub fn plan(line: Line, train: Train, margins: Margins, driving: Driving? = none
       and Course.new(line, train.length, given) returns route
       and every index, signal in result.signals {
         free = free_at(line, train, margins, signal.waits_for)
-        instant = headway(line, train, margins, index, signal.waits_for)
+        instant = instant_headway(line, train, margins, index, signal.waits_for)
         is_lost_time(signal.lost, route, margins, line.blocks[index].start, free, instant)
       }
   }
@@ -281,7 +302,7 @@ pub fn plan(line: Line, train: Train, margins: Margins, driving: Driving? = none
   // The line's headway is enough for every signal.
   claim if succeeds {
     result.limiting < result.signals.size and every index, signal in result.signals {
-      signal.headway == headway(line, train, margins, index, signal.waits_for) + signal.lost
+      signal.headway == instant_headway(line, train, margins, index, signal.waits_for) + signal.lost
         and 0 < signal.headway <= result.signals[result.limiting].headway
     }
   }
@@ -310,27 +331,26 @@ pub fn plan(line: Line, train: Train, margins: Margins, driving: Driving? = none
     }
 
     invariant every i, signal in signals {
-      signal.headway == headway(line, train, margins, i, signal.waits_for) + signal.lost
+      signal.headway == instant_headway(line, train, margins, i, signal.waits_for) + signal.lost
     }
 
     waits_for = last_freed(line, train, margins, index, furthest_holder(all_warnings, index))
     free = free_at(line, train, margins, waits_for)
-    instant = headway(line, train, margins, index, waits_for)
-    var lost = 0, is_near_an_end = is_near_start(line, train, index) or free > line.length()
-    if route is some(driven) {
-      lost = lost_time(driven, margins, block.start, free, instant)
-      is_near_an_end = driven.is_near_an_end(block.start, free)
+    instant = instant_headway(line, train, margins, index, waits_for)
+    lost = if route is some(driven) {
+      lost_time(driven, margins, block.start, free, instant)
+    } else {
+      0
     }
 
     signals.push(Signal {
       warning: all_warnings[index],
-      is_warning_provisional: all_warnings[index] is some(warning)
-        and is_near_start(line, train, warning.from),
+      is_warning_provisional: is_warning_provisional(line, train, all_warnings[index]),
       waits_for,
       run: free - block.start,
       headway: instant + lost,
       lost,
-      is_headway_provisional: is_near_an_end,
+      is_headway_provisional: is_headway_provisional(line, train, route, index, free),
     })
   }
 
