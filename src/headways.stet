@@ -1,4 +1,6 @@
 // Works out each signal's headway, and the line's.
+part rules/plans
+
 import ./course { Course }
 import ./driving { Driving }
 import ./rules/journeys { Journey }
@@ -209,86 +211,31 @@ pub fn plan(line: Line, train: Train, margins: Margins, driving: Driving? = none
     == (warnings.is_within_table(line, train)
       and (any warning: Warning { warning.is_safe(line, train) })
       and (driving is none or every block in line.blocks { block.speed <= 1000 }))
+  claim if succeeds { result.signals.size == line.blocks.size }
+
+  // The warnings are safe, and come from the line and the train alone.
+  claim if succeeds { result.has_nearest_safe_warnings(line, train) }
   claim if succeeds {
-    result.signals.size == line.blocks.size and every index, signal in result.signals {
-      if signal.warning is some(warning) { warning.to <= index and warning.is_safe(line, train) }
-    }
+    warnings.find(line, train) returns found
+      and every index, signal in result.signals { signal.warning == found[index] }
   }
 
+  // Each run lasts until every block that holds its signal is free.
+  claim if succeeds { result.waits_for_last_freed(line, margins) }
+  claim if succeeds { result.runs_until_freed(line, train, margins) }
+
+  // Each headway is enough for its run, and is the instant one plus the time that's lost.
   claim if succeeds {
     every index, signal in result.signals {
-      warnings.is_nearest(signal.warning, line, train, index)
-    }
-  }
-
-  // The warnings come from the line and the train alone.
-  claim if succeeds {
-    warnings.find(line, train) returns all_warnings
-      and every index, signal in result.signals { signal.warning == all_warnings[index] }
-  }
-
-  // No signal is clear while a block that holds it is occupied, and it waits for no other.
-  claim if succeeds {
-    every index, signal in result.signals {
-      signal.waits_for < result.signals.size
-        and holds(signal.waits_for, result.signals[signal.waits_for].warning, index)
-    }
-  }
-
-  claim if succeeds {
-    every index, signal in result.signals {
-      every block, ahead in result.signals {
-        if holds(block, ahead.warning, index) and block != signal.waits_for {
-          is_freed_before(line, margins, block, signal.waits_for)
-        }
-      }
-    }
-  }
-
-  claim if succeeds {
-    every index, signal in result.signals {
+      instant = instant_headway(line, train, margins, index, signal.waits_for)
       is_enough(signal.headway, line, train, margins, driving, index, signal.waits_for)
+        and signal.headway == instant + signal.lost
     }
   }
 
-  // A run ends as the tail clears the overlap. It's provisional if the tail begins it before the
-  // line, or the head ends it after the line. With rates, it needs room at both ends as well.
-  claim if succeeds {
-    every index, signal in result.signals {
-      head = line.blocks[index].start + signal.run
-      head.units - train.length.units == overlap_end(line, margins, signal.waits_for)
-        and signal.is_headway_provisional
-          == if driving is some(given) {
-            course.lacks_room(
-              line,
-              train.length,
-              given.rates,
-              line.blocks[index].start.units,
-              head.units,
-            )
-          } else {
-            line.blocks[index].start - train.length < 0
-              or line.blocks.all(block => block.end < head)
-          }
-    }
-  }
-
-  // A warning is provisional if the tail is before the line as the train starts to brake.
-  claim if succeeds {
-    every signal in result.signals {
-      signal.is_warning_provisional
-        == (signal.warning is some(warning) and line.blocks[warning.from].start - train.length < 0)
-    }
-  }
-
-  // Time is lost only with rates, and then it's that of the signal's own run.
-  claim if succeeds {
-    every signal in result.signals {
-      signal.lost >= 0 and (signal.lost == 0 or driving is not none)
-    }
-  }
-
-  // `returns _` also tells other proofs that the course didn't run out of memory.
+  // Time is lost only with rates, and then it's that of the signal's own run. `returns _` tells
+  // other proofs that the course didn't run out of memory.
+  claim if succeeds { result.loses_time_only_with_rates(driving) }
   claim if succeeds and driving is some(given) {
     Course.new(line, train.length, given) returns _
       and Course.new(line, train.length, given) returns route
@@ -299,19 +246,12 @@ pub fn plan(line: Line, train: Train, margins: Margins, driving: Driving? = none
       }
   }
 
-  // The line's headway is enough for every signal.
-  claim if succeeds {
-    result.limiting < result.signals.size and every index, signal in result.signals {
-      signal.headway == instant_headway(line, train, margins, index, signal.waits_for) + signal.lost
-        and 0 < signal.headway <= result.signals[result.limiting].headway
-    }
-  }
+  // The line's headway is the longest.
+  claim if succeeds { result.is_limited_by_first_longest() }
 
-  claim if succeeds {
-    every signal in result.signals[..result.limiting] {
-      signal.headway < result.signals[result.limiting].headway
-    }
-  }
+  // The figures near the line's ends are marked as provisional, and no others are.
+  claim if succeeds { result.marks_provisional_warnings(line, train) }
+  claim if succeeds { result.marks_provisional_headways(line, train, driving) }
 
   all_warnings = warnings.find(line, train)
   if all_warnings.all(warning => warning is none) { fail TooShort {} }

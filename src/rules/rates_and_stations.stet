@@ -24,4 +24,11 @@ pub proof fn rates_and_stations_only_add_time(
       and after.waits_for == before.waits_for
       and after.run == before.run
   }
+
+  // The signal waits for the same block, so both headways start from the same instant one.
+  if headways.plan(line, train, margins) returns instant
+      and headways.plan(line, train, margins, driving) returns driven {
+    prove every i, signal in instant.signals { driven.signals[i].warning == signal.warning }
+    prove driven.signals[index].waits_for == instant.signals[index].waits_for
+  }
 }
