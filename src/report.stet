@@ -11,8 +11,8 @@ import ./units { number_text }
 import ./warnings { OutsideTable }
 
 fn entry_text(entry: Entry) -> Text {
-  conditions = "{number_text(entry.speed)} km/h, {number_text(entry.gradient)}‰"
-  "{number_text(entry.distance)} m ({conditions})"
+  (speed, gradient) = (number_text(entry.speed), number_text(entry.gradient))
+  "{number_text(entry.distance)} m ({speed} km/h, {gradient}‰)"
 }
 
 fn caveat(is_provisional: Bool) -> Str {
