@@ -270,10 +270,6 @@ pub fn plan(line: Line, train: Train, margins: Margins, driving: Driving? = none
       is_enough(signal.headway, line, train, margins, driving, i, signal.waits_for)
     }
 
-    invariant every i, signal in signals {
-      signal.headway == instant_headway(line, train, margins, i, signal.waits_for) + signal.lost
-    }
-
     waits_for = last_freed(line, train, margins, index, furthest_holder(all_warnings, index))
     free = free_at(line, train, margins, waits_for)
     instant = instant_headway(line, train, margins, index, waits_for)

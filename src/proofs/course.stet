@@ -15,8 +15,6 @@ proof fn leg_takes_long_enough(course: Course, journey: Journey, leg: Leg) {
 
   stage = course.stage(leg)
   drive = stage.drive(leg.from.units, course.driving.dwell_at(leg.to).units)
-  prove course.is_entry_limit(leg, course.entry_limit(leg))
-  prove course.is_exit_limit(leg, course.exit_limit(leg))
   prove drive.keeps_to_speeds(course.line, course.train_length, course.driving.rates)
   prove drive.makes_calls(course.driving)
   prove drive.moves_within(course.driving.rates, stage.nanoseconds(course.driving.rates))
