@@ -102,11 +102,13 @@ The report then begins:
     Limiting block: S11, which holds signal S7
 
 "Lost" is this headway less the one without rates, and "Calls at" lists the stations whose dwells count
-toward it. A rate can be from 0.01 to 5. Each needs the other, and `--stations` needs both. With rates, a
-block above 1,000 km/h is refused.
+toward it. The report ends by giving the rates, and warning of a quicker following train.
+
+A rate can be from 0.01 to 5. Each needs the other, and `--stations` needs both. With rates, a block above
+1,000 km/h is refused.
 
 ## Cautions
-Each of these can give a headway that's too short, or a warning that starts too late.
+Overlooking any of these can give a headway that's too short, or a warning that starts too late.
 
 ### What you enter
 - **Give each block's steepest fall and highest speed.** A warning is enough only if trains are never
@@ -227,8 +229,7 @@ proofs take your files as true, so all of the [cautions](#cautions) still apply.
 - The report is made from the files and options that were given, with every row that's read from the
   braking table, and is printed whole if the command succeeds. Just the checks above are found.
 
-**These are only tested,** on worked examples, on generated files against a slow model, and on a line of a
-million blocks:
+**These are only tested,** by worked examples or on generated files, many of them against a slow model:
 - The options and the files' rows and cells are read correctly, and mistakes in them are refused.
 - The report's text shows the right figures, marks, stations and checks, and the messages and exit codes
   are right.
