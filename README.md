@@ -137,13 +137,13 @@ Overlooking any of these can give a headway that's too short, or a warning that 
   the limiting signal's headway is.
 
 ### Slips in a file
-Some slips leave a file that's still valid. The report has a [check](#checks) for two kinds, but **these go
-unnoticed:**
+Some slips leave a file that's still valid. The report has a [check](#checks) for a file with no last
+line break, and for a block under 10 m, but **these go unnoticed:**
 - A row with both a decimal comma and its fifth cell left out, such as `S7,900,-4,5,120` for a gradient
   of -4.5. It has five cells, so it's read as 5 km/h with 120 m of overlap.
 - A file that's cut just after a line break.
-- A point between thousands in any other figure, such as an overlap, a stopping distance or the train's
-  length. That goes for a block of 10 km or more too, since `12.500` isn't under 10 m.
+- A point between thousands in any figure but a block's length, such as an overlap, a stopping distance or
+  the train's length. That goes for a block of 10 km or more too, since `12.500` isn't under 10 m.
 
 ## More about the files
 Numbers are read exactly, and may have three decimal places.
